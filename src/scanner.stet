@@ -1,0 +1,151 @@
+// Reads JSON a piece at a time, since a snapshot can be larger than the memory that's free.
+must only panic explicitly
+
+// Holds an offset and our own words, so that a message never quotes the private file.
+pub data Malformed { offset: Int, expected: LogLine }
+
+Malformed is Shown {
+  fn text(self) -> LogLine { "expected {@expected} at byte {@offset}" }
+}
+
+// The largest integer that the JavaScript in a viewer reads exactly.
+pub const max_number = (1 << 53) - 1
+pub type Number = Int where 0 <= it <= max_number
+
+const blank = ascii_set(" \t\r\n")
+const string_stops = ascii_set("\"\\")
+
+// A source of chunks for bytes that are already in memory.
+pub type Chunks { rest: [u8], chunk_size: Size }
+
+pub fn Chunks.new(bytes: [u8], chunk_size: Size = 1 << 16) -> Chunks {
+  Chunks { rest: bytes, chunk_size }
+}
+
+pub Chunks is Iterator {
+  fn next(edit self) -> List<u8>? {
+    if @rest.is_empty() { return none }
+    chunk = @rest.first_items(@chunk_size)
+    @rest = @rest[chunk.size..]
+    copy chunk
+  }
+}
+
+pub type Scanner<S> { source: S, chunk: List<u8> = [], at: Size = 0, chunk_offset: Size = 0 }
+  where at <= chunk.size
+
+pub fn over<S: Iterator of List<u8>>(take source: S) -> Scanner<S> { Scanner { source } }
+
+fn Scanner.malformed(self, expected: LogLine) -> Malformed {
+  Malformed { offset: @chunk_offset + @at, expected }
+}
+
+// Returns the next byte without passing it, or none at the end of the input.
+fn Scanner.peek<S: Iterator of List<u8>>(edit self) -> u8? {
+  claim if succeeds and result is not none { @at < @chunk.size }
+
+  while @at == @chunk.size {
+    next = try @source.next()
+    @chunk_offset += @at
+    @at = 0
+    @chunk = next
+  }
+
+  @chunk[@at]
+}
+
+// Like `peek`, after any white space.
+fn Scanner.peek_token<S: Iterator of List<u8>>(edit self) -> u8? {
+  claim if succeeds and result is not none { @at < @chunk.size }
+
+  loop {
+    byte = try @peek()
+    if not blank.has(byte) { return byte }
+    @at += 1
+  }
+}
+
+// Passes `mark` if it's next, and says whether it was.
+pub fn Scanner.accept<S: Iterator of List<u8>>(edit self, mark: u8) -> Bool {
+  if @peek_token() != mark { return false }
+  @at += 1
+  true
+}
+
+pub fn Scanner.pass<S: Iterator of List<u8>>(edit self, mark: u8, name: LogLine) {
+  if not @accept(mark) { fail @malformed(name) }
+}
+
+pub fn Scanner.finish<S: Iterator of List<u8>>(edit self) {
+  if @peek_token() is not none { fail @malformed("the end of the file") }
+}
+
+pub fn Scanner.number<S: Iterator of List<u8>>(edit self) -> Number {
+  if @peek_token() is not some('0'..='9') { fail @malformed("a whole number") }
+  var number: Number = 0
+  while @peek() is some(byte) and byte.is_digit() {
+    number = Number.of(number * 10 + Int(byte - '0')) else fail @malformed("a number below 2^53")
+    @at += 1
+  }
+
+  number
+}
+
+// Replaces `text` with the next string as it's written, escapes and all.
+pub fn Scanner.string<S: Iterator of List<u8>>(edit self, edit text: List<u8>) {
+  @pass('"', "a string")
+  text.clear()
+  while @peek() is not none {
+    rest = @chunk[@at..]
+    length = rest.find_in(string_stops) else rest.size
+    text.extend(rest[..length])
+    @at += length
+    if @at == @chunk.size { continue }
+
+    stop = @chunk[@at]
+    @at += 1
+    if stop == '"' { return }
+    escaped = @peek() else break
+    text.extend([stop, escaped])
+    @at += 1
+  }
+
+  fail @malformed("the end of a string")
+}
+
+// Reads a list, and calls `read_item` to read each item.
+pub fn Scanner.list<S: Iterator of List<u8>, E>(edit self, read_item: fn(edit Scanner<S>) fails E) {
+  @pass('[', "a list")
+  if @accept(']') { return }
+  loop {
+    read_item(edit self)
+    if not @accept(',') { return @pass(']', "a comma or the end of a list") }
+  }
+}
+
+// Passes over a value of any kind, and gives `add` its text. Only its strings and the nesting of
+// its brackets are checked.
+pub fn Scanner.any_value<S: Iterator of List<u8>>(edit self, add: fn([u8])) {
+  if @peek_token() is none | some(',' | '}' | ']') { fail @malformed("a value") }
+  var closers = List<u8>(), text = List<u8>()
+  loop {
+    byte = @peek() else fail @malformed("the rest of a value")
+    if closers.is_empty() and byte is ',' | '}' | ']' { return }
+    if byte == '"' {
+      @string(edit text)
+      add(concat(["\"", text, "\""]))
+    } else {
+      match byte {
+        '[' => closers.push(']')
+        '{' => closers.push('}')
+        ']' | '}' => if closers.pop() != byte { fail @malformed("the matching bracket") }
+        else => {}
+      }
+
+      add([byte])
+      @at += 1
+    }
+
+    if closers.is_empty() and byte is '"' | '}' | ']' { return }
+  }
+}

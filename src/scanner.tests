@@ -1,0 +1,50 @@
+fn numbers_in(text: Str, chunk_size: Size) -> List<Int> {
+  var input = over(Chunks(text, chunk_size)), numbers = List<Int>()
+  input.list(item => numbers.push(item.number()))
+  input.finish()
+  numbers
+}
+
+fn string_in(text: Str, chunk_size: Size) -> List<u8> {
+  var input = over(Chunks(text, chunk_size)), found = List<u8>()
+  input.string(edit found)
+  input.finish()
+  found
+}
+
+fn value_in(text: Str, chunk_size: Size) -> List<u8> {
+  var input = over(Chunks(text, chunk_size)), found = List<u8>()
+  input.any_value(piece => found.extend(piece))
+  found
+}
+
+type ChunkSize = Int where 1 <= it <= 100
+
+test "numbers read back wherever the chunks are cut" (numbers: List<Number>, size: ChunkSize) {
+  text = numbers.map(number => "{number}").join(each(",", "\n,", " , "))
+  expect numbers_in("[{text}]\n", size) == numbers.map(number => Int(number))
+}
+
+test "a list has to hold whole numbers that a viewer can read" {
+  size = each(1, 3, 100)
+  expect numbers_in("[9007199254740991]", size) == [max_number]
+  expect numbers_in("[9007199254740992]", size) fails Malformed { offset: 16, .. }
+  expect numbers_in("[1,-2]", size) fails Malformed { offset: 3, .. }
+  expect numbers_in(
+    each("", "[", "[1", "[1,", "[1,]", "[,1]", "[1 2]", "[1.5]", "[1]x"),
+    size,
+  ) fails Malformed { .. }
+}
+
+test "a string ends at the first quote that isn't escaped" {
+  size = each(1..8)
+  expect string_in(`"a\"é\\"`, size) == `a\"é\\`.bytes
+  expect string_in(each(`"a`, `"a\`, `"a\"`, "a"), size) fails Malformed { .. }
+}
+
+test "any value is passed over whole" {
+  size = each(1..8)
+  value = each(`{"a":["]\"",[1,{}]]}`, `"}"`, "-1.5", "null")
+  expect value_in("{value},1", size) == value.bytes
+  expect value_in(each("[[1]", "[1}", ",", ""), size) fails Malformed { .. }
+}
