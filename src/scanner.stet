@@ -80,15 +80,16 @@ pub fn Scanner.finish<S: Iterator of List<u8>>(edit self) {
   if @peek_token() is not none { fail @malformed("the end of the file") }
 }
 
+// Reads an item of a list. The input can't end with it, since its last digits might be missing.
 pub fn Scanner.number<S: Iterator of List<u8>>(edit self) -> Number {
   if @peek_token() is not some('0'..='9') { fail @malformed("a whole number") }
   var number: Number = 0
-  while @peek() is some(byte) and byte.is_digit() {
+  loop {
+    byte = @peek() else fail @malformed("the rest of a list")
+    if not byte.is_digit() { return number }
     number = Number.of(number * 10 + Int(byte - '0')) else fail @malformed("a number below 2^53")
     @at += 1
   }
-
-  number
 }
 
 // Replaces `text` with the next string as it's written, escapes and all.

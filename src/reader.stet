@@ -1,0 +1,250 @@
+// Reads a V8 heap snapshot. This is the only module that sees its strings, and it keeps none.
+import bitset { BitSet }
+import graph { Graph }
+import ./heap { EdgeKind, EngineRoot, Heap, Kind, WeakEdge }
+import ./layout { Layout }
+import ./scanner { Number, Scanner, max_number }
+
+// The ids are V8's stand-in for addresses. They're kept apart from the heap, to find suspects by.
+pub data Snapshot { heap: Heap, ids: List<Number> }
+
+pub table Damage | message: LogLine {
+  out_of_order   | "it doesn't have snapshot, nodes, edges and strings, once each and in that order"
+  node_count     | "it doesn't have as many nodes as its header says"
+  edge_count     | "its header, its nodes and its edges disagree on the number of edges"
+  node_kind      | "a node has a type that the header doesn't list"
+  edge_kind      | "an edge has a type that isn't known"
+  edge_target    | "an edge doesn't lead to a node"
+  name           | "a name isn't among its strings"
+  too_heavy      | "its sizes add up to 2^53 bytes or more"
+}
+
+// The members that we need, in the order that V8 writes them.
+type Member = snapshot | nodes | edges | strings
+
+type Nodes {
+  kinds: List<Kind> = [],
+  sizes: List<Size> = [],
+  ids: List<Number> = [],
+  edge_counts: List<u32> = [],
+  synthetic_by_name: Map<Int, List<Int>> = Map(),
+  last_name: Int = 0,
+}
+
+type Edges {
+  holds: Graph = Graph(),
+  kinds: List<EdgeKind> = [],
+  names: List<u32> = [],
+  weak: List<WeakEdge> = [],
+  last_name: Int = 0,
+}
+
+// What the strings say about the heap's structure.
+type Meanings {
+  engine_roots: Map<Int, EngineRoot> = Map(),
+  weak_map_tables: Map<Int, Int> = Map(),  // from the name of a pair's edges to its table's id
+}
+
+pub fn read<S: Iterator of List<u8>>(take source: S) -> Snapshot {
+  var input = scanner.over(source)
+  input.pass('{', "a JSON object")
+  find_member(edit input, :snapshot)
+  var header = List<u8>()
+  input.any_value(piece => header.extend(piece))
+  described = Layout.parse(header)
+
+  find_next_member(edit input, :nodes)
+  nodes = read_nodes(edit input, described)
+  find_next_member(edit input, :edges)
+  var edges = read_edges(edit input, described, nodes.edge_counts)
+  find_next_member(edit input, :strings)
+  meanings =
+    read_strings(edit input, nodes.synthetic_by_name, max(nodes.last_name, edges.last_name))
+
+  if has_more_members(edit input) and skip_to_member(edit input) is not none {
+    fail Damage.out_of_order
+  }
+
+  input.finish()
+
+  edges.weaken_weak_maps(meanings.weak_map_tables, nodes.ids)
+  Snapshot {
+    heap: Heap {
+      kinds: nodes.kinds,
+      sizes: nodes.sizes,
+      holds: edges.holds,
+      edge_kinds: edges.kinds,
+      weak_edges: edges.weak,
+      engine_roots: meanings.engine_roots,
+    },
+    ids: nodes.ids,
+  }
+}
+
+// Passes over members such as allocation traces, up to the value of one that we need.
+fn skip_to_member<S: Iterator of List<u8>>(edit input: Scanner<S>) -> Member? {
+  var name = List<u8>()
+  loop {
+    input.string(edit name)
+    input.pass(':', "a colon")
+    if Member.all.first_where(member => member.name.bytes == name) is some(member) { return member }
+    input.any_value(_ => {})
+    if not has_more_members(edit input) { return none }
+  }
+}
+
+// Passes the comma after a member, or else the end of the snapshot.
+fn has_more_members<S: Iterator of List<u8>>(edit input: Scanner<S>) -> Bool {
+  if input.accept(',') { return true }
+  input.pass('}', "the rest of the snapshot")
+  false
+}
+
+fn find_member<S: Iterator of List<u8>>(edit input: Scanner<S>, member: Member) {
+  if skip_to_member(edit input) != member { fail Damage.out_of_order }
+}
+
+fn find_next_member<S: Iterator of List<u8>>(edit input: Scanner<S>, member: Member) {
+  if not has_more_members(edit input) { fail Damage.out_of_order }
+  find_member(edit input, member)
+}
+
+// Reads a list of numbers as rows, and says whether there were exactly `count` of them.
+fn read_rows<S: Iterator of List<u8>, E>(
+  edit input: Scanner<S>,
+  width: Size,
+  count: Size,
+  add_row: fn([Number]) fails E,
+) -> Bool {
+  var row = List<Number>(), rows = 0
+  input.list(item => {
+    row.push(item.number())
+    if row.size == width {
+      add_row(row)
+      row.clear()
+      rows += 1
+    }
+  })
+
+  rows == count and row.is_empty()
+}
+
+fn read_nodes<S: Iterator of List<u8>>(edit input: Scanner<S>, described: Layout) -> Nodes {
+  columns = described.nodes
+  var nodes = Nodes {}, total_size = 0, total_edges = 0
+  is_complete = read_rows(edit input, columns.width, described.node_count, row => {
+    kind = described.kinds.get(row[columns.kind]) else fail Damage.node_kind
+    total_size += row[columns.size]
+    if total_size > max_number { fail Damage.too_heavy }
+    total_edges += row[columns.edge_count]
+    if total_edges > described.edge_count { fail Damage.edge_count }
+
+    name = row[columns.name]
+    if kind == :synthetic {
+      nodes.synthetic_by_name.get_or_insert(name, []).push(nodes.ids.size)
+    }
+
+    nodes.last_name = max(nodes.last_name, name)
+    nodes.kinds.push(kind)
+    nodes.sizes.push(row[columns.size])
+    nodes.ids.push(row[columns.id])
+    nodes.edge_counts.push(u32(row[columns.edge_count]))
+  })
+
+  if not is_complete { fail Damage.node_count }
+  if total_edges != described.edge_count { fail Damage.edge_count }
+  nodes
+}
+
+// The edges come in the order of their sources, and `edge_counts` says how many each has.
+fn read_edges<S: Iterator of List<u8>>(
+  edit input: Scanner<S>,
+  described: Layout,
+  edge_counts: [u32],
+) -> Edges {
+  columns = described.edges
+  var edges = Edges {}, remaining = edge_counts[0]
+  is_complete = read_rows(edit input, columns.width, described.edge_count, row => {
+    while remaining == 0 {
+      edges.holds.end_node()
+      remaining = edge_counts.get(edges.holds.node_count) else fail Damage.edge_count
+    }
+
+    remaining -= 1
+    some(some(kind)) = described.edge_kinds.get(row[columns.kind]) else fail Damage.edge_kind
+
+    // A target is written as the position of its row's first number.
+    target = row[columns.target] / described.nodes.width
+    is_aligned = target * described.nodes.width == row[columns.target]
+    if not is_aligned or target >= described.node_count { fail Damage.edge_target }
+
+    // These two kinds have an index in place of a name.
+    name = if kind is :element | :hidden { 0 } else { row[columns.name] }
+    edges.add(kind, u32.of(name) else fail Damage.name, target)
+  })
+
+  if not is_complete { fail Damage.edge_count }
+  while edges.holds.node_count < described.node_count { edges.holds.end_node() }
+  edges
+}
+
+// Adds an edge from the node that `holds` is building.
+fn Edges.add(edit self, kind: EdgeKind, name: u32, target: Int) {
+  @last_name = max(@last_name, Int(name))
+  if kind == :weak {
+    return @weak.push(WeakEdge { from: u32(@holds.node_count), to: u32(target) })
+  }
+
+  @holds.add(target)
+  @kinds.push(kind)
+  @names.push(name)
+}
+
+fn read_strings<S: Iterator of List<u8>>(
+  edit input: Scanner<S>,
+  synthetic_by_name: Map<Int, List<Int>>,
+  last_name: Int,
+) -> Meanings {
+  var meanings = Meanings {}, text = List<u8>(), index = 0
+  input.list(item => {
+    item.string(edit text)
+    if weak_map_table(text) is some(table_id) { meanings.weak_map_tables[index] = table_id }
+    if synthetic_by_name.get(index) is some(named)
+        and EngineRoot.all.first_where(root => root.v8_name.bytes == text) is some(root) {
+      for node in named { meanings.engine_roots[node] = root }
+    }
+
+    index += 1
+  })
+
+  if last_name >= index { fail Damage.name }
+  meanings
+}
+
+// V8 gives a WeakMap's value an edge from its key and one from the map's table. Both have a name
+// that ends with the table's id.
+fn weak_map_table(name: [u8]) -> Int? {
+  (before, id) = (try name.strip_suffix(")")).cut_last('@')
+  if before.ends_with(" pair in WeakMap (table ") { (try id).parse_digits(10) } else { none }
+}
+
+// A table doesn't keep a value whose key is gone, so its edges to its values count as weak.
+fn Edges.weaken_weak_maps(edit self, tables: Map<Int, Int>, ids: [Number]) {
+  if tables.is_empty() { return }
+  pair_names = BitSet.of(tables.keys().map(name => Size(name)))
+  var kinds = List<EdgeKind>()
+  @holds = @holds.filter_edges((from, edge) => {
+    name = Int(@names[edge.index])
+    kind = @kinds[edge.index]
+    is_weak = kind == :internal and pair_names.has(name) and tables.get(name) == ids[from]
+    if is_weak {
+      @weak.push(WeakEdge { from: u32(from), to: u32(edge.target) })
+    } else {
+      kinds.push(kind)
+    }
+
+    not is_weak
+  })
+
+  @kinds = kinds
+}

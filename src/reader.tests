@@ -1,0 +1,81 @@
+import ./scanner { Chunks, Malformed }
+
+// A global object has a WeakMap's table and a key, and the pair's value is the last node.
+const sample = """
+  \{"snapshot":\{"meta":\{"node_fields":["type","name","id","self_size","edge_count"],
+  "node_types":[["synthetic","object","array"],"string"],
+  "edge_fields":["type","name_or_index","to_node"],
+  "edge_types":[["element","property","internal","weak"],"string_or_number"]},
+  "node_count":6,"edge_count":7},
+  "nodes":[0,0,1,0,2
+  ,0,1,3,0,0
+  ,1,2,5,32,2
+  ,2,0,7,64,2
+  ,1,2,9,24,1
+  ,1,2,11,16,0],
+  "edges":[0,777,5
+  ,0,778,10
+  ,1,2,15
+  ,1,2,20
+  ,3,2,20
+  ,2,3,25
+  ,2,3,25],
+  "trace_tree":[1,[2,[]]],
+  "strings":["","(Stack roots)","Ann \\"Lee\\"",
+  "1 / part of key (A @9) -> value (B @11) pair in WeakMap (table @7)"],
+  "extra":null}
+  """
+
+fn parse(text: [u8], chunk_size: Size = 4096) -> Snapshot { read(Chunks(text, chunk_size)) }
+
+test "reads a snapshot wherever its chunks are cut" {
+  Snapshot { heap: found, ids } = parse(sample, each(1, 2, 7, 50, 4096))
+  expect ids == [1, 3, 5, 7, 9, 11]
+  expect found.kinds == [:synthetic, :synthetic, :object, :array, :object, :object]
+  expect found.sizes == [0, 0, 32, 64, 24, 16]
+  expect found.holds.to_lists() == [[1, 2], [], [3, 4], [], [5], []]
+  expect found.edge_kinds == [:element, :element, :property, :property, :internal]
+  expect found.weak_edges == [WeakEdge { from: 3, to: 4 }, WeakEdge { from: 3, to: 5 }]
+  expect found.engine_roots == Map.of_pairs([(1, EngineRoot.stack)])
+}
+
+test "a WeakMap's value goes when its key does" {
+  expect not parse(sample).heap.survivors(released: 4)[5]
+  expect parse(sample.replace("WeakMap", "Map")).heap.survivors(released: 4)[5]
+}
+
+fn damage_after(original: Str, replacement: Str) -> Damage? {
+  _ = parse(sample.replace(original, replacement)) catch Damage(damage) { return damage }
+  none
+}
+
+test damage_after {
+  `"nodes"`, `"edges"`                 => :out_of_order
+  `"extra"`, `"nodes"`                 => :out_of_order
+  `"strings"`, `"other"`               => :out_of_order
+  `"node_count":6`, `"node_count":7`   => :node_count
+  "11,16,0]", "11,16,0,1]"             => :node_count
+  `"edge_count":7`, `"edge_count":8`   => :edge_count
+  "11,16,0]", "11,16,5000000000]"      => :edge_count
+  ",2,3,25]", "]"                      => :edge_count
+  ",2,3,25]", ",2,3,25,2,3,25]"        => :edge_count
+  ",1,2,11", ",3,2,11"                 => :node_kind
+  ",2,3,25]", ",4,3,25]"               => :edge_kind
+  `"weak"`, `"soft"`                   => :edge_kind
+  ",2,3,25]", ",2,3,24]"               => :edge_target
+  ",2,3,25]", ",2,3,30]"               => :edge_target
+  ",2,3,25]", ",2,4,25]"               => :name
+  ",1,2,11", ",1,4,11"                 => :name
+  "11,16,0]", "11,9007199254740991,0]" => :too_heavy
+}
+
+test "a snapshot that's cut short anywhere is refused" {
+  for length in 0..sample.size { expect parse(sample.bytes[..length]) fails Malformed { .. } }
+}
+
+test "no damaged byte makes the reader panic" (position: u16, byte: u8) {
+  var damaged = copy sample.bytes
+  damaged[Int(position) % damaged.size] = byte
+  found = parse(damaged) catch _ { return }
+  expect found.heap.survivors().size == found.ids.size
+}
