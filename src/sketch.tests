@@ -83,3 +83,18 @@ pub fn Sketch.kept_by(self, start: Int, released: [Int] = []) -> List<Bool> {
     if is_kept == before { return is_kept }
   }
 }
+
+pub fn Sketch.from_heap(built: Heap) -> Sketch {
+  var links = List<Link>()
+  for from, targets in built.holds.to_lists() {
+    for to in targets {
+      links.push(Link { from, to, kind: built.edge_kinds[links.size] })
+    }
+  }
+
+  for edge in built.weak_edges {
+    links.push(Link { from: Int(edge.from), to: Int(edge.to), kind: :weak })
+  }
+
+  Sketch { kinds: built.kinds, sizes: built.sizes, links }
+}
