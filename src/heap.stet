@@ -49,7 +49,7 @@ pub data Heap {
   edge_kinds: List<EdgeKind>,  // one for each of `holds.targets`
   weak_edges: List<WeakEdge>,
   engine_roots: Map<Int, EngineRoot> = Map(),
-}
+} where holds.node_count > entry
 
 pub fn Heap.node_count(self) -> Size { @holds.node_count }
 

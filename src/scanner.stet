@@ -46,7 +46,7 @@ fn Scanner.peek<S: Iterator of List<u8>>(edit self) -> u8? {
 
   while @at == @chunk.size {
     next = try @source.next()
-    @chunk_offset += @at
+    @chunk_offset = Size.of(@chunk_offset + @at) else panic("no input has 2^56 bytes")
     @at = 0
     @chunk = next
   }
