@@ -1,0 +1,72 @@
+// Writes the small heap as a V8 heap snapshot, laid out as V8 does it.
+import json
+import ./heap { EdgeKind, Kind, WeakEdge }
+import ./labels
+import ./small { Small }
+
+const node_fields: List<Text> = [
+  "type", "name", "id", "self_size", "edge_count", "trace_node_id", "detachedness",
+]
+
+fn header(node_count: Size, edge_count: Size) -> Text {
+  kinds = json.encode(Kind.all.map(kind => "{kind.v8_name}"))
+  edge_kinds = json.encode(EdgeKind.all.map(kind => "{kind.name}"))
+  """
+    \{"meta":\{"node_fields":{json.encode(node_fields)},
+    "node_types":[{kinds},"string","number","number","number","number","number"],
+    "edge_fields":["type","name_or_index","to_node"],
+    "edge_types":[{edge_kinds},"string_or_number","node"],
+    "trace_function_info_fields":["function_id","name","script_name","script_id","line","column"],
+    "trace_node_fields":["id","function_info_index","count","size","children"],
+    "sample_fields":["timestamp_us","last_assigned_id"],
+    "location_fields":["object_index","script_id","line","column"]},
+    "node_count":{node_count},"edge_count":{edge_count},"trace_function_count":0}
+    """
+}
+
+// The position of the string that every named edge gets.
+const erased = 0
+
+// An edge of these kinds has an index in place of a name. The original's could be a customer's
+// number, so it gets its position among its node's edges.
+fn edge_row(kind: EdgeKind, position: Int, to: u32) -> Text {
+  name = if kind is :element | :hidden { position } else { erased }
+  "{Int(kind)},{name},{Int(to) * node_fields.size}"
+}
+
+pub fn write(shrunk: Small) -> Text {
+  built = shrunk.heap
+  weak_edges = built.weak_edges.group_by(edge => Int(edge.from))
+  var strings = Map<Text, Int>(), nodes = List<Text>(), edges = List<Text>()
+  strings["(erased)"] = erased
+  for place in 0..built.node_count() {
+    edges_before = edges.size
+    first = built.holds.first_edge(place)
+    for position, to in built.holds.successors(place) {
+      edges.push(edge_row(built.edge_kinds[first + position], position, to))
+    }
+
+    if weak_edges.get(place) is some(weak) {
+      for edge in weak {
+        edges.push(edge_row(:weak, edges.size - edges_before, edge.to))
+      }
+    }
+
+    name = strings.get_or_insert(labels.name_of(shrunk, place), strings.size)
+    kind = Int(built.kinds[place])
+    id = labels.id_of(place)
+    nodes.push("{kind},{name},{id},{built.sizes[place]},{edges.size - edges_before},0,0")
+  }
+
+  """
+    \{"snapshot":{header(nodes.size, edges.size)},
+    "nodes":[{nodes.join("\n,")}],
+    "edges":[{edges.join("\n,")}],
+    "trace_function_infos":[],
+    "trace_tree":[],
+    "samples":[],
+    "locations":[],
+    "strings":[{strings.keys().map(text => json.quote(text)).join(",\n")}]}
+
+    """
+}
