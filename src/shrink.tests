@@ -1,0 +1,33 @@
+import ./sketch { Sketch, chain }
+
+test "any heap passes the comparison, and its ways can be followed in the small one" (seed: u64) {
+  drawn = Sketch.random(seed)
+  shrunk = shrink(drawn.heap(), drawn.random_suspects(seed), each(1, 4))
+  written = Sketch.from_heap(reader.read(Chunks(shrunk.snapshot)).heap)
+  for number, to_suspect in shrunk.ways {
+    for way in to_suspect {
+      expect shrunk.roots.has(way[0]) and way.last() == shrunk.suspects[number]
+      for step in 1..way.size { expect written.holds(way[step - 1], way[step]) }
+    }
+  }
+}
+
+test "every heap of four nodes passes the comparison" {
+  set_time_limit(120s)
+  pairs = [(0, 1), (0, 2), (0, 3), (1, 2), (1, 3), (2, 1), (2, 3), (3, 1), (3, 2), (3, 0)]
+  for choice in 0..1 << pairs.size {
+    var edges = List<(Int, Int)>()
+    for bit, pair in pairs {
+      if ((choice >> bit) & 1) == 1 { edges.push(pair) }
+    }
+
+    drawn = Sketch.of(4, edges)
+    expect shrink(drawn.heap(), [3], 1).comparison.small.fates[0].survives == drawn.kept_by(0)[3]
+  }
+}
+
+test "the size of the result doesn't grow with a chain or a subtree" {
+  count = each(100, 10_000)
+  shrunk = shrink(Sketch.of(count + 1, chain(0, count)).heap(), [count / 2], 4)
+  expect shrunk.small.heap.node_count() == 11
+}
