@@ -24,6 +24,10 @@ pub table HeaderProblem | message: LogLine {
   empty                 | "it has no nodes"
 }
 
+HeaderProblem is Shown {
+  fn text(self) -> LogLine { @message }
+}
+
 fn words(list: json.Node) -> List<Text> { list.list(f: word => word.text()) }
 
 fn column(fields: [Text], name: Str) -> Size {

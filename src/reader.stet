@@ -19,6 +19,10 @@ pub table Damage | message: LogLine {
   too_heavy      | "its sizes add up to 2^53 bytes or more"
 }
 
+Damage is Shown {
+  fn text(self) -> LogLine { @message }
+}
+
 // The members that we need, in the order that V8 writes them.
 type Member = snapshot | nodes | edges | strings
 
