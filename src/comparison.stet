@@ -17,6 +17,7 @@ pub fn Outcome.of(collected: Heap, holders: Graph, roots: [Int], suspects: [Int]
   is_live = collected.survivors()
   live_bytes = collected.bytes_of(is_live)
   fates = parallel.map(suspects, suspect => {
+    // allow(slow-guard): the list that it checks has one item.
     reaches_suspect = holders.reached([suspect])
     Fate {
       survives: is_live[suspect],

@@ -2,6 +2,7 @@
 import cli
 import io
 import ./reader { Snapshot }
+import ./report
 import ./shrink
 import ./suspects
 import ./ways { WayLimit }
@@ -58,6 +59,10 @@ fn run(options: Options) {
   shrunk = shrink.shrink(heap, nodes, options.ways)
   io.save(options.out.path(), shrunk.snapshot) catch e {
     fail Failure { exit: :not_saved, message: "{e}" }
+  }
+
+  io.write_stdout(report.write(shrunk)) catch e {
+    fail Failure { exit: :not_saved, message: "the comparison is incomplete: {e}" }
   }
 }
 

@@ -51,6 +51,45 @@ fn failure(exit_code: Int, message: Str) -> CommandResult {
   CommandResult { exit_code, stderr: "leakshare: {message}\n" }
 }
 
+test "prints the comparison, and the ways to each suspect" with scenarios {
+  expected = """
+    Collecting either snapshot treats the suspects alike. Each @id is the small snapshot's.
+
+                              original      small
+    Nodes                           18         14
+    Bytes                        1,530      1,530
+    Bytes that survive           1,360      1,360
+    Suspect 1 (@2)            survives   survives
+      bytes that it retains        390        390
+      roots that reach it            3          3
+    Suspect 2 (@3)           collected  collected
+      bytes that it retains          0          0
+      roots that reach it            0          0
+
+    Suspects that each root reaches
+      original  small  roots
+      1         1      @1 @4-@5
+      none      none   @12
+
+    Way 1 to suspect 1
+      @4  root (object)       150 B
+      @2  suspect 1 (object)  120 B
+
+    Way 2 to suspect 1
+      @5   root (object)        10 B
+      @6   object               20 B
+      @7   object               30 B
+      @8   object               40 B
+      @13  chain of 4 objects  260 B
+      @9   object               90 B
+      @10  object              100 B
+      @11  object              110 B
+      @2   suspect 1 (object)  120 B
+
+    """
+  with_tool(() => expect run_command("in @7012 7017 -o out") == CommandResult { stdout: expected })
+}
+
 test "heaps that differ only in their contents give the very same output" (
   seed: u64,
   first_secret: u64,
