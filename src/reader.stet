@@ -120,17 +120,15 @@ fn read_rows<S: Iterator of List<u8>, E>(
   count: Size,
   add_row: fn([Number]) fails E,
 ) -> Bool {
-  var row = List<Number>(), rows = 0
-  input.list(item => {
-    row.push(item.number())
-    if row.size == width {
-      add_row(row)
-      row.clear()
-      rows += 1
-    }
+  var rows = 0
+  left_over = input.numbers(numbers => {
+    whole_rows = numbers.size / width
+    for row in 0..whole_rows { add_row(numbers[row * width..(row + 1) * width]) }
+    numbers.remove_range(0, whole_rows * width)
+    rows += whole_rows
   })
 
-  rows == count and row.is_empty()
+  rows == count and left_over.is_empty()
 }
 
 fn read_nodes<S: Iterator of List<u8>>(edit input: Scanner<S>, described: Layout) -> Nodes {

@@ -81,7 +81,7 @@ pub fn Scanner.finish<S: Iterator of List<u8>>(edit self) {
 }
 
 // Reads an item of a list. The input can't end with it, since its last digits might be missing.
-pub fn Scanner.number<S: Iterator of List<u8>>(edit self) -> Number {
+fn Scanner.number<S: Iterator of List<u8>>(edit self) -> Number {
   if @peek_token() is not some('0'..='9') { fail @malformed("a whole number") }
   var number: Number = 0
   loop {
@@ -122,6 +122,49 @@ pub fn Scanner.list<S: Iterator of List<u8>, E>(edit self, read_item: fn(edit Sc
     read_item(edit self)
     if not @accept(',') { return @pass(']', "a comma or the end of a list") }
   }
+}
+
+// Reads a list of numbers. It adds about a chunk of them at a time to the list that it passes to
+// `take_some`, which removes those that it has used. Returns any that are left.
+pub fn Scanner.numbers<S: Iterator of List<u8>, E>(
+  edit self,
+  take_some: fn(edit List<Number>) fails E,
+) -> List<Number> {
+  var pending = List<Number>()
+  @list(item => {
+    item.at = read_plain_numbers(item.chunk, item.at, edit pending)
+    pending.push(item.number())
+    take_some(edit pending)
+  })
+
+  pending
+}
+
+// Any number with this many digits is a Number, so the fast path's arithmetic never wraps.
+const plain_digits = 15
+
+// The fast path, for most of a snapshot's bytes. It reads numbers that are followed by a comma, or
+// by a newline and a comma, and returns where the first item that it can't read begins. Taking
+// eight digits at a time was slower, since the lengths in a snapshot are easy to predict.
+fn read_plain_numbers(bytes: [u8], start: Size, edit numbers: List<Number>) -> Size {
+  require start <= bytes.size
+  claim result <= bytes.size
+
+  var at = start
+  while at + plain_digits + 2 <= bytes.size {
+    var number = 0, length = 0
+    while length < plain_digits and bytes[at + length].is_digit() {
+      number = number *% 10 +% Int(bytes[at + length] - '0')
+      length += 1
+    }
+
+    comma = at + length + Int(bytes[at + length] == '\n')
+    if length == 0 or bytes[comma] != ',' { break }
+    numbers.push(Number.of(number) else panic("15 digits are below 2^53"))
+    at = comma + 1
+  }
+
+  at
 }
 
 // Passes over a value of any kind, and gives `add` its text. Only its strings and the nesting of

@@ -1,6 +1,12 @@
 fn numbers_in(text: Str, chunk_size: Size) -> List<Int> {
   var input = over(Chunks(text, chunk_size)), numbers = List<Int>()
-  input.list(item => numbers.push(item.number()))
+  left_over = input.numbers(some_numbers => {
+    for number in some_numbers { numbers.push(number) }
+    some_numbers.clear()
+  })
+
+  expect left_over == []
+
   input.finish()
   numbers
 }
@@ -47,4 +53,25 @@ test "any value is passed over whole" {
   value = each(`{"a":["]\"",[1,{}]]}`, `"}"`, "-1.5", "null")
   expect value_in("{value},1", size) == value.bytes
   expect value_in(each("[[1]", "[1}", ",", ""), size) fails Malformed { .. }
+}
+
+table Piece | text: Str {
+  digit     | "7"
+  digits    | "1234567"
+  comma     | ","
+  item      | "20,"
+  line      | "3\n,"
+  newline   | "\n"
+  space     | " "
+}
+
+// Chunks of one byte are too short for the fast path.
+test "the fast path accepts just what the plain one does" (pieces: List<Piece>) {
+  text = "[{pieces.map(piece => piece.text).join("")}{"1,".repeat(10)}1]"
+  plain = numbers_in(text, 1) catch _ {
+    expect numbers_in(text, 1000) fails Malformed { .. }
+    return
+  }
+
+  expect numbers_in(text, 1000) == plain
 }
