@@ -1,0 +1,102 @@
+#!/usr/bin/env python3
+"""Shrinks a snapshot that Node wrote, and checks the result with a collector of its own."""
+import json
+import os
+import re
+import shutil
+import subprocess
+import sys
+
+# Four suspects: one that a cache and a listener both keep, one at the end of a long list, one that's
+# a WeakMap's value, and one that's only weakly held, until the current job ends.
+SERVICE = """
+class Royalty {
+  constructor(i) { this.payee = 'Payee-' + i; this.cents = 918273645.5 + i; this[555000111] = [i]; }
+}
+class Statement {
+  constructor() { this.royalties = Array.from({ length: 200 }, (_, i) => new Royalty(i)); }
+}
+globalThis.ledger = { cache: new Map(), notes: new WeakMap(), bus: new (require('events'))() };
+(() => { const s = new Statement(); ledger.cache.set('Payee-Ann', s); ledger.bus.on('paid', () => s); })();
+(() => { ledger.log = new Statement(); for (let i = 0; i < 5000; i++) ledger.log = { next: ledger.log }; })();
+(() => { ledger.key = new Royalty(0); ledger.notes.set(ledger.key, new Statement()); })();
+(() => { ledger.draft = new WeakRef(new Statement()); })();
+require('v8').writeHeapSnapshot('private.heapsnapshot');
+"""
+
+
+class Heap:
+    def __init__(self, path):
+        with open(path) as file:
+            data = json.load(file)
+        meta = data["snapshot"]["meta"]
+        fields, width = meta["node_fields"], len(meta["node_fields"])
+        column = lambda name: data["nodes"][fields.index(name)::width]
+        self.strings = data["strings"]
+        self.kinds = [meta["node_types"][0][kind] for kind in column("type")]
+        self.names = [self.strings[name] for name in column("name")]
+        self.ids, self.sizes = column("id"), column("self_size")
+        self.holds = []
+        edges = zip(*[iter(data["edges"])] * 3)
+        for node_id, count in zip(self.ids, column("edge_count")):
+            self.holds.append([])
+            for _ in range(count):
+                code, name, target = next(edges)
+                kind = meta["edge_types"][0][code]
+                from_table = kind == "internal" and self.strings[name].endswith(f"(table @{node_id})")
+                if kind != "weak" and not from_table:
+                    self.holds[-1].append(target // width)
+
+    def reached(self, start, released=()):
+        seen, todo = {start}, [start]
+        while todo:
+            for target in self.holds[todo.pop()]:
+                if target not in seen and target not in released:
+                    seen.add(target)
+                    todo.append(target)
+        return seen
+
+    def roots(self):
+        found = [0] + self.holds[0]
+        for root in found:
+            if self.kinds[root] == "synthetic":
+                found += {n for n in self.holds[root] if self.kinds[n] == "synthetic"} - set(found)
+        return set(found)
+
+    def behavior(self, suspects):
+        """What each root reaches, and the bytes that survive releasing each set of suspects."""
+        reach = []
+        for root in self.roots():
+            seen = self.reached(root)
+            reach.append((self.kinds[root], self.sizes[root], [s in seen for s in suspects]))
+        surviving = []
+        for choice in range(1 << len(suspects)):
+            released = {s for bit, s in enumerate(suspects) if choice >> bit & 1}
+            surviving.append(sum(self.sizes[node] for node in self.reached(0, released)))
+        return sorted(reach), surviving, sum(self.sizes)
+
+
+if not shutil.which("node"):
+    with open(os.environ["SKIP_FILE"], "w") as file:
+        file.write("needs node, to write a real snapshot")
+    sys.exit()
+
+subprocess.run(["node", "-e", SERVICE], check=True)
+original = Heap("private.heapsnapshot")
+suspects = [n for n, name in enumerate(original.names) if (name, original.kinds[n]) == ("Statement", "object")]
+assert len(suspects) == 4, suspects
+
+ids = [f"@{original.ids[node]}" for node in suspects]
+command = [os.environ["PROGRAM"], "private.heapsnapshot", *ids, "-o", "small.heapsnapshot"]
+report = subprocess.run(command, check=True, capture_output=True, text=True).stdout
+small = Heap("small.heapsnapshot")
+small_suspects = [small.names.index(f"suspect {number} (object)") for number in range(1, 5)]
+assert original.behavior(suspects) == small.behavior(small_suspects)
+
+assert os.path.getsize("small.heapsnapshot") * 100 < os.path.getsize("private.heapsnapshot")
+assert re.search(r"chain of 4,9\d\d objects", report), report
+assert small.ids == list(range(1, len(small.ids) + 1))
+with open("small.heapsnapshot") as file:
+    shared = file.read() + report
+for secret in ["Payee", "payee", "Royalty", "Statement", "ledger", "918273", "555000111"]:
+    assert secret not in shared, secret
