@@ -107,6 +107,19 @@ test "heaps that differ only in their contents give the very same output" (
   })
 }
 
+test "one of V8's own roots is named in our words" with scenarios {
+  // The second node is a synthetic root, and has the second string for its name.
+  original = private_snapshot(Sketch.of(3, chain(0, 2)), 0)
+  with_tool(() => {
+    var tree = json.parse(original).tree()
+    _ = tree.put("nodes", json.parse("[9,0,1,0,1,0,0, 9,1,3,0,1,0,0, 3,1,5,8,0,0,0]").tree())
+    _ = tree.put("edges", json.parse("[1,0,7, 1,0,14]").tree())
+    _ = tree.put("strings", json.parse(`["","(Stack roots)"]`).tree())
+    printed = run_command("- @5 -o out", input: tree.json()).stdout
+    expect printed.contains("root (call stack)") and not printed.contains("Stack roots")
+  })
+}
+
 test "the small snapshot can be shrunk in its turn" with scenarios {
   with_tool(() => {
     expect run_command("in 7012 -o out").exit_code == 0
@@ -117,6 +130,8 @@ test "the small snapshot can be shrunk in its turn" with scenarios {
 test "a run that's refused says why, and changes no file" with scenarios {
   with_tool(() => {
     expect run_command("in @5 -o out") == failure(1, "the snapshot has no object @5")
+    expect run_command("- @7012 -o out", input: leak().replace(",7013,", ",7012,"))
+      == failure(1, "the snapshot has more than one object @7012")
     expect run_command("in 7012 @7012 -o out") == failure(1, "@7012 is named twice")
     expect run_command("- @1 -o out", input: "Ann Lee")
       == failure(1, "this isn't a usable heap snapshot: expected a JSON object at byte 0")

@@ -39,6 +39,10 @@ test "reads a snapshot wherever its chunks are cut" {
   expect found.engine_roots == Map.of_pairs([(1, EngineRoot.stack)])
 }
 
+test "the strings may be the last member" {
+  expect parse(sample.replace(",\n\"extra\":null", "")).ids.size == 6
+}
+
 test "a WeakMap's value goes when its key does" {
   expect not parse(sample).heap.survivors(released: 4)[5]
   expect parse(sample.replace("WeakMap", "Map")).heap.survivors(released: 4)[5]
@@ -52,6 +56,9 @@ fn damage_after(original: Str, replacement: Str) -> Damage? {
 test damage_after {
   `"nodes"`, `"edges"`                 => :out_of_order
   `"extra"`, `"nodes"`                 => :out_of_order
+  `"extra":null`, `"a":1,"edges":[]`   => :out_of_order
+  "11,16,0],", "11,16,0]}"             => :out_of_order
+  ",2,3,25]", ",2,4294967296,25]"      => :name
   `"strings"`, `"other"`               => :out_of_order
   `"node_count":6`, `"node_count":7`   => :node_count
   "11,16,0]", "11,16,0,1]"             => :node_count

@@ -12,7 +12,7 @@ test "any heap passes the comparison, and its ways can be followed in the small 
   }
 }
 
-test "every heap of four nodes passes the comparison" {
+test "every choice of ten edges among four nodes passes the comparison" {
   set_time_limit(120s)
   pairs = [(0, 1), (0, 2), (0, 3), (1, 2), (1, 3), (2, 1), (2, 3), (3, 1), (3, 2), (3, 0)]
   for choice in 0..1 << pairs.size {
