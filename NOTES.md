@@ -9,12 +9,31 @@
   synthetic node that a synthetic root holds, such as V8's list of stack roots.
 - **Does a WeakMap keep its values?** A collector needs both the map and the key, which a graph
   can't say. As in Chrome's DevTools, the key keeps the value and the map's table doesn't.
+- **How does the owner find the object that a maintainer points at?** Suspects are numbered in the
+  order given, and a way can be followed back from one in a viewer. There's no file that maps new
+  ids to old ones, since it would be an output that holds original addresses.
 
 ## Rules that must always hold
 1. Each root reaches a suspect in the small snapshot exactly if it does in the original.
 2. Every byte is counted once: a stand-in weighs exactly what the objects it replaces weighed.
 3. None of my strings, field values or addresses get into the small snapshot or the comparison.
-4. No way to a suspect is lost or invented: letting go of any objects that are shown frees the same
-   suspects, and the same number of bytes, in both snapshots.
+4. No way to a suspect is lost or invented: letting go of any suspects, or of objects shown on their
+   ways, frees the same suspects and the same number of bytes in both snapshots.
 5. A damaged snapshot is refused, and never turned into a plausible small one.
 6. My original is never changed, and I never get half of a small snapshot.
+
+## Other rules
+- A collection starts at the entry, and follows every edge but weak ones.
+- Weak edges are kept only if they lead to a suspect.
+- The first way to a suspect is a shortest one. The others are detours around it, and those that
+  rejoin it nearest to the suspect come first.
+- A stretch of a way with no forks is collapsed if it has 8 objects or more. Three stay at each end.
+- A stand-in is split before it reaches 4 GiB, since viewers keep sizes in 32 bits.
+- New ids count up from 1, so one may equal an original id by chance.
+- A suspect that's missing, named twice, or whose id belongs to two objects is refused.
+- The members `snapshot`, `nodes`, `edges` and `strings` have to come in that order, as V8 writes
+  them. Other members are skipped, and only their strings and brackets are checked.
+- A node of an unknown type is shown as an engine object. An edge of an unknown type is refused,
+  since it may or may not keep its target.
+- A snapshot can have up to 2^30 nodes and 2^30 edges, and less than 2^53 bytes of objects.
+- Messages on standard error may name a suspect's id or a file, but never quote the snapshot.
