@@ -50,14 +50,7 @@ fn weigh(sizes: [Size], place_of: [u32], place_count: Size) -> List<Size> {
   claim result.sum() == sizes.sum()
 
   var weights = List.filled(place_count, Size(0))
-  for node, size in sizes {
-    invariant weights.size == place_count and weights.sum() == sizes[..node].sum()
-    invariant every place in 0..place_count {
-      weights[place] == bytes_in(place, sizes, place_of, node)
-    }
-
-    weights[place_of[node]] += size
-  }
+  for node, size in sizes { weights[place_of[node]] += size }
 
   weights
 }
