@@ -55,7 +55,7 @@ data Junction { from: Int, step: Int }
 //
 // The search is let into the way's nodes one at a time. So if it meets a later one, it has got
 // there without passing that node or any after it, and the edge isn't just a pointer back.
-fn detours(holds: Graph, roots: [Int], way: Way, limit: Size) -> List<Way> {
+fn detours(holds: Graph, roots: [Int], way: Way, limit: Int) -> List<Way> {
   var steps = Map<Int, Int>(), is_on_way = List.filled(holds.node_count, false)
   for step, node in way {
     steps[node] = step
@@ -75,7 +75,8 @@ fn detours(holds: Graph, roots: [Int], way: Way, limit: Size) -> List<Way> {
 
   junctions.sort_by(junction => -junction.step)
   junctions.dedup()
-  junctions.first_items(limit).map(junction => search.path_to(junction.from) + way[junction.step..])
+  junctions.truncate(min(limit, junctions.size))
+  junctions.map(junction => search.path_to(junction.from) + way[junction.step..])
 }
 
 // For each suspect, a shortest way and then its detours, up to `limit` in all. Garbage has none.

@@ -25,6 +25,7 @@ test "the ways that join nearest to the suspect come first" {
   expect ways_in(drawn, 4) == [[1, 2, 3, 4], [1, 2, 6, 4], [5, 2, 3, 4]]
   expect ways_in(drawn, 4, limit: 2) == [[1, 2, 3, 4], [1, 2, 6, 4]]
   expect ways_in(drawn, 4, limit: 1) == [[1, 2, 3, 4]]
+  expect ways_in(drawn, 4, limit: Int.max_value()).size == 3
 }
 
 test "every way is real, and none is given twice" (seed: u64) {
