@@ -1,5 +1,4 @@
 // Gives each node of the original exactly one place in the small snapshot.
-import graph { Graph }
 import ./heap { EngineRoot, Heap, entry }
 import ./outline { Outline }
 import ./signature { Signature, Signatures }
@@ -67,17 +66,10 @@ fn reason_to_show(original: Heap, roots: Set<Int>, suspects: [Int], node: Int) -
   if roots.has(node) { :root(original.engine_roots.get(node)) } else { :on_way }
 }
 
-// `holders` is the original's graph with its edges reversed.
-pub fn Places.of(
-  original: Heap,
-  holders: Graph,
-  roots: [Int],
-  suspects: [Int],
-  chosen: Outline,
-) -> Places {
+pub fn Places.of(original: Heap, roots: [Int], suspects: [Int], chosen: Outline) -> Places {
   var placer = Placer {
     original,
-    signatures: Signatures.of(original.holds, holders, chosen.landmarks),
+    signatures: Signatures.of(original.holds, chosen.landmarks),
     places: Places { roles: [], of_node: List.filled(original.node_count(), unplaced) },
   }
 

@@ -4,7 +4,7 @@ import ./ways
 fn places_in(drawn: Sketch, suspects: [Int]) -> Places {
   built = drawn.heap()
   found = ways.find(built.holds, built.roots(), suspects, 4).flat_map(each_way => each_way)
-  Places.of(built, built.holds.reversed(), built.roots(), suspects, Outline.of(suspects, found))
+  Places.of(built, built.roots(), suspects, Outline.of(suspects, found))
 }
 
 fn Places.role_of(self, node: Int) -> Role { @roles[@of_node[node]] }

@@ -21,10 +21,9 @@ pub data Shrunk {
 
 pub fn shrink(original: Heap, suspects: [Int], way_limit: WayLimit) -> Shrunk {
   roots = original.roots()
-  holders = original.holds.reversed()
   found = ways.find(original.holds, roots, suspects, way_limit)
   chosen = Outline.of(suspects, found.flat_map(to_suspect => to_suspect))
-  made = Small.of(original, Places.of(original, holders, roots, suspects, chosen))
+  made = Small.of(original, Places.of(original, roots, suspects, chosen))
   snapshot = writer.write(made)
 
   // What's compared is read back from the very bytes that will be shared.
@@ -33,7 +32,7 @@ pub fn shrink(original: Heap, suspects: [Int], way_limit: WayLimit) -> Shrunk {
   small_roots = places_of(made, roots)
   small_suspects = places_of(made, suspects)
   compared = Comparison.if_alike(
-    Outcome.of(original, holders, roots, suspects),
+    Outcome.of(original, original.holds.reversed(), roots, suspects),
     Outcome.of(reread, reread.holds.reversed(), small_roots, small_suspects),
   ) else panic("the small snapshot doesn't treat the suspects as the original does")
 

@@ -5,8 +5,9 @@
 // holders and lose held landmarks, so a path through merged nodes never leads from a landmark, or
 // to one, unless a real path does.
 import bitset { BitSet }
-import graph { Components, Graph }
+import graph { Graph }
 import parallel
+import ./components { Components }
 
 // Millions of nodes share a few hundred sets of landmarks, so each set is kept once and numbered.
 pub type SetId = u32
@@ -48,70 +49,63 @@ fn Sets.work_out_union(edit self, left: SetId, right: SetId) -> SetId {
   @id_of(both)
 }
 
-// A set of landmarks for each component. A landmark is known by its position in the list of them.
+// A set of landmarks for each component. A landmark is known by its position in the list of them,
+// and its own component's set has just that.
 type Spread { sets: Sets, by_component: List<SetId> }
 
-type Direction = along_edges | against_edges
-
-// Passes each landmark on along `edges` until it meets another. Components are taken in an order in
-// which each has been given everything before it passes anything on, so one pass is enough.
-fn spread(
-  edges: Graph,
-  direction: Direction,
-  components: Components,
-  landmarks: [Int],
-  is_landmark: [Bool],
-) -> Spread {
-  var sets = Sets {}, by_component = List.filled(components.count, no_landmarks)
-  for position, landmark in landmarks {
-    only = sets.id_of(BitSet.of([position]))
-    pass_on(edit sets, edit by_component, only, edges.successors(landmark), components.labels)
-  }
-
-  last = components.order.size - 1
-  for turn in 0..=last {
-    node = components.order[if direction == :along_edges { last - turn } else { turn }]
-    if is_landmark[node] { continue }
-    set = by_component[components.labels[node]]
-    if set == no_landmarks { continue }
-    pass_on(edit sets, edit by_component, set, edges.successors(node), components.labels)
-  }
-
+fn Spread.new(component_count: Size, landmark_count: Size) -> Spread {
+  var sets = Sets {}, by_component = List.filled(component_count, no_landmarks)
+  for position in 0..landmark_count { by_component[position] = sets.id_of(BitSet.of([position])) }
   Spread { sets, by_component }
 }
 
-inline fn pass_on(
-  edit sets: Sets,
-  edit by_component: [SetId],
-  set: SetId,
-  targets: [u32],
-  component_of: [u32],
-) {
-  for target in targets {
-    edit had = by_component[component_of[target]]
-    had = sets.union(had, set)
+inline fn Spread.pass(edit self, from: u32, to: u32) {
+  @by_component[to] = @sets.union(@by_component[to], @by_component[from])
+}
+
+// Passes each landmark along the edges until it meets another. Components are taken in an order in
+// which each has been given everything before it passes anything on, so one pass is enough.
+fn spread_holders(holds: Graph, landmarks: [Int], parts: Components) -> Spread {
+  var spread = Spread(parts.count, landmarks.size)
+  for landmark in landmarks { spread.pass_on(holds, landmarks, parts, landmark) }
+  for node in reverse parts.order { spread.pass_on(holds, landmarks, parts, Int(node)) }
+  spread
+}
+
+inline fn Spread.pass_on(edit self, holds: Graph, landmarks: [Int], parts: Components, node: Int) {
+  from = parts.labels[node]
+  for target in holds.successors(node) {
+    to = parts.labels[target]
+    if to >= landmarks.size { @pass(from, to) }
   }
 }
+
+// The same, against the edges.
+fn spread_held(holds: Graph, landmarks: [Int], parts: Components) -> Spread {
+  var spread = Spread(parts.count, landmarks.size)
+  for node in parts.order {
+    to = parts.labels[node]
+    for target in holds.successors(node) { spread.pass(parts.labels[target], to) }
+  }
+
+  spread
+}
+
+type Tie = holders | held
 
 pub data Signature { holders: SetId, held: SetId }
 
 pub type Signatures { component_of: List<u32>, holders: Spread, held: Spread }
 
-// `held_by` is `holds` with its edges reversed.
-pub fn Signatures.of(holds: Graph, held_by: Graph, landmarks: [Int]) -> Signatures {
-  var is_landmark = List.filled(holds.node_count, false)
-  for landmark in landmarks { is_landmark[landmark] = true }
-
-  // With no edges into it, each landmark is a component by itself.
-  components =
-    holds.filter_edges((_, edge) => not is_landmark[edge.target]).strongly_connected_components()
-  var spreads = parallel.map(Direction.all, direction => {
-    edges = if direction == :along_edges { holds } else { held_by }
-    spread(edges, direction, components, landmarks, is_landmark)
+pub fn Signatures.of(holds: Graph, landmarks: [Int]) -> Signatures {
+  parts = Components.of(holds, landmarks)
+  var spreads = parallel.map(Tie.all, tie => match tie {
+    :holders => spread_holders(holds, landmarks, parts)
+    :held => spread_held(holds, landmarks, parts)
   })
 
   holders = spreads.remove(0)
-  Signatures { component_of: components.labels, holders, held: spreads.remove(0) }
+  Signatures { component_of: parts.labels, holders, held: spreads.remove(0) }
 }
 
 // This means nothing for a landmark.

@@ -9,7 +9,7 @@ test "signatures agree with a search between each node and each landmark" (seed:
   drawn = Sketch.random(seed)
   landmarks = Set.of(drawn.random_suspects(seed) + drawn.random_suspects(seed +% 1)).keys()
   holds = drawn.heap().holds
-  found = Signatures.of(holds, holds.reversed(), landmarks)
+  found = Signatures.of(holds, landmarks)
   for node in 0..drawn.sizes.size {
     if landmarks.has(node) { continue }
     signature = found.at(node)

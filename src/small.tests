@@ -9,7 +9,7 @@ fn shrunk(original: Sketch, suspects: [Int], limit: WayLimit = 2) -> Case {
   built = original.heap()
   found = ways.find(built.holds, built.roots(), suspects, limit).flat_map(each_way => each_way)
   chosen = Outline.of(suspects, found)
-  made = Small.of(built, Places.of(built, built.holds.reversed(), built.roots(), suspects, chosen))
+  made = Small.of(built, Places.of(built, built.roots(), suspects, chosen))
   Case {
     original,
     small: Sketch.from_heap(made.heap),

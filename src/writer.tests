@@ -9,7 +9,7 @@ fn shrink(drawn: Sketch, suspects: [Int]) -> Small {
   built = drawn.heap()
   found = ways.find(built.holds, built.roots(), suspects, 2).flat_map(each_way => each_way)
   chosen = Outline.of(suspects, found)
-  Small.of(built, Places.of(built, built.holds.reversed(), built.roots(), suspects, chosen))
+  Small.of(built, Places.of(built, built.roots(), suspects, chosen))
 }
 
 test "what's written is JSON, and reads back as the same heap" (seed: u64) {
