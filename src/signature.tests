@@ -1,7 +1,7 @@
 import ./sketch { Sketch }
 
 // Whether there's a path from `from` to `to` with no landmark between them.
-fn leads_to(drawn: Sketch, landmarks: [Int], from: Int, to: Int) -> Bool {
+fn has_path(drawn: Sketch, landmarks: [Int], from: Int, to: Int) -> Bool {
   drawn.kept_by(from, released: landmarks.filter(node => node != from and node != to))[to]
 }
 
@@ -14,9 +14,9 @@ test "signatures agree with a search between each node and each landmark" (seed:
     if landmarks.has(node) { continue }
     signature = found.at(node)
     expect found.holders_of(signature).map(position => landmarks[position])
-      == landmarks.filter(landmark => leads_to(drawn, landmarks, landmark, node))
+      == landmarks.filter(landmark => has_path(drawn, landmarks, landmark, node))
     expect found.held.sets.members[signature.held].list().map(position => landmarks[position])
-      == landmarks.filter(landmark => leads_to(drawn, landmarks, node, landmark))
+      == landmarks.filter(landmark => has_path(drawn, landmarks, node, landmark))
   }
 }
 
