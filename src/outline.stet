@@ -28,11 +28,20 @@ fn forks(all_ways: [Way]) -> Set<Int> {
 }
 
 pub fn Outline.of(suspects: [Int], all_ways: [Way]) -> Outline {
+  claim result.landmarks.first() == entry
+  claim every suspect in suspects { result.landmarks.has(suspect) }
+
   at_forks = forks(all_ways)
   var landmarks = Set.of([entry] + suspects), chains = List<List<Int>>()
   for way in all_ways {
+    invariant landmarks.keys().first() == entry
+      and every suspect in suspects { landmarks.has(suspect) }
+
     landmarks.extend(way.filter(node => at_forks.has(node)))
     for stretch in way.split_where(node => at_forks.has(node)) {
+      invariant landmarks.keys().first() == entry
+        and every suspect in suspects { landmarks.has(suspect) }
+
       // Ways that share one node of a stretch share all of it.
       if stretch.is_empty() or landmarks.has(stretch[0]) { continue }
 

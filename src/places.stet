@@ -1,7 +1,8 @@
 // Gives each node of the original exactly one place in the small snapshot.
+import graph { Count }
 import ./heap { EngineRoot, Heap, entry }
 import ./outline { Outline }
-import ./signature { Signature, Signatures }
+import ./signature { Signature, Signatures, are_alike }
 
 // Why one node is shown by itself.
 pub type Reason = entry | suspect(number: Int) | root(EngineRoot?) | on_way
@@ -13,6 +14,14 @@ pub type Role = single(Reason, node: Int) | stand_in(Replaces)
 
 // A place is a position in `roles`. The landmarks come first, in the outline's order.
 pub data Places { roles: List<Role>, of_node: List<u32> }
+
+// Whether the node is shown by itself, in a place that no other node has.
+pub spec fn Places.is_shown(self, node: Int) -> Bool {
+  @of_node.get(node) is some(place)
+    and @roles.get(place) is some(:single(_, shown))
+    and shown == node
+    and every other, other_place in @of_node { other == node or other_place != place }
+}
 
 const unplaced: u32 = 0xffff_ffff
 
@@ -28,14 +37,51 @@ type Placer {
   places: Places,
   open: Map<Signature, Open> = Map(),
 }
+  claim @places.of_node.size == @original.node_count() and @places.roles.size <= unplaced
+  claim every node, place in @places.of_node {
+    place == unplaced
+      or (place < @places.roles.size
+        and if @places.roles[place] is :single(_, shown) { shown == node })
+  }
+  // All the nodes of a stand-in have one signature.
+  claim every node, place in @places.of_node {
+    every other, other_place in @places.of_node {
+      if other_place == place and place != unplaced {
+        @signatures.signature_of(other) == @signatures.signature_of(node)
+      }
+    }
+  }
+  claim every ties, stand_in in @open {
+    @places.roles.get(stand_in.place) is some(:stand_in(_))
+      and every node, place in @places.of_node {
+        if place == stand_in.place { @signatures.signature_of(node) == ties }
+      }
+  }
+  claim every ties, stand_in in @open {
+    every other_ties, other in @open { other_ties == ties or other.place != stand_in.place }
+  }
+  // A node is never moved, and a place keeps its role.
+  claim every method { @has_added_to(old @signatures, old @places) }
 
 fn Placer.show(edit self, node: Int, reason: Reason) {
+  claim 0 <= node < @places.of_node.size
+  claim if (old @places.of_node)[node] == unplaced {
+    @places.of_node[node] == old @places.roles.size
+      and @places.roles == old @places.roles + [:single(reason, node)]
+  } else {
+    @places.roles == old @places.roles
+  }
+
   if @places.of_node[node] != unplaced { return }
-  @places.of_node[node] = u32(@places.roles.size)
+  @places.of_node[node] = u32(Count(@places.roles.size))
   @places.roles.push(:single(reason, node))
 }
 
-fn Placer.merge(edit self, node: Int, is_chain: Bool) {
+// This leaves alone a node that has a place, so no chain can swallow a root or a landmark.
+inline fn Placer.merge(edit self, node: Int, is_chain: Bool) {
+  claim 0 <= node < @places.of_node.size and @places.of_node[node] != unplaced
+
+  if @places.of_node[node] != unplaced { return }
   ties = @signatures.at(node)
   size = @original.sizes[node]
   if edit @open.get(ties) is some(stand_in) and stand_in.bytes + size <= max_stand_in_bytes {
@@ -44,7 +90,7 @@ fn Placer.merge(edit self, node: Int, is_chain: Bool) {
     return
   }
 
-  place = u32(@places.roles.size)
+  place = u32(Count(@places.roles.size))
   @places.roles.push(
     :stand_in(if is_chain { :chain } else { held_by(@signatures.holders_of(ties)) })
   )
@@ -67,25 +113,73 @@ fn reason_to_show(original: Heap, roots: Set<Int>, suspects: [Int], node: Int) -
 }
 
 pub fn Places.of(original: Heap, roots: [Int], suspects: [Int], chosen: Outline) -> Places {
+  claim result.of_node.size == original.node_count()
+  claim every node in chosen.landmarks + roots { result.is_shown(node) }
+  claim if chosen.landmarks.first() == entry { result.of_node[entry] == entry }
+
+  // Only nodes that are alike share a place.
+  claim every node, place in result.of_node {
+    every other, other_place in result.of_node {
+      if other_place == place and other != node {
+        are_alike(original.holds, chosen.landmarks, node, other)
+      }
+    }
+  }
+
   var placer = Placer {
     original,
     signatures: Signatures.of(original.holds, chosen.landmarks),
     places: Places { roles: [], of_node: List.filled(original.node_count(), unplaced) },
   }
 
+  spec signatures = placer.signatures
   root_set = Set.of(roots)
-  for node in chosen.landmarks + roots {
+  singles = chosen.landmarks + roots
+  for done, node in singles {
+    invariant identical(placer.signatures, signatures)
+      and placer.places.of_node.size == original.node_count()
+    invariant every role in placer.places.roles { role is :single(_, _) }
+    invariant every at in 0..done {
+      placer.places.of_node.get(singles[at]) is some(place) and place != unplaced
+    }
+
+    invariant if done == 0 {
+      placer.places.roles.is_empty()
+    } else {
+      placer.places.of_node[singles[0]] == 0
+    }
+
     placer.show(node, reason_to_show(original, root_set, suspects, node))
   }
 
+  spec shown = placer.places
   for chain in chosen.chains {
-    for node in chain { placer.merge(node, is_chain: true) }
+    invariant placer.has_added_to(signatures, shown)
+
+    for node in chain {
+      invariant placer.has_added_to(signatures, shown)
+
+      placer.merge(node, is_chain: true)
+    }
+
     placer.open.clear()  // Nothing else may join this chain's stand-ins.
   }
 
   for node in 0..original.node_count() {
-    if placer.places.of_node[node] == unplaced { placer.merge(node, is_chain: false) }
+    invariant placer.has_added_to(signatures, shown)
+    invariant every done in 0..node { placer.places.of_node[done] != unplaced }
+
+    placer.merge(node, is_chain: false)
   }
 
+  prove every node in singles { placer.places.is_shown(node) }
+  prove every node in chosen.landmarks { placer.places.is_shown(node) }
   placer.places
+}
+
+spec fn Placer.has_added_to(self, signatures: Signatures, before: Places) -> Bool {
+  identical(@signatures, signatures)
+    and @places.of_node.size == before.of_node.size
+    and before.roles.is_prefix_of(@places.roles)
+    and every node, place in before.of_node { place == unplaced or @places.of_node[node] == place }
 }

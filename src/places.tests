@@ -34,3 +34,9 @@ test "a stand-in is split before it passes 4 GiB" {
   drawn.sizes = [0, 8, (1 << 32) - 2, 1, 1]
   expect places_in(drawn, [1]).of_node == [0, 1, 2, 2, 3]
 }
+
+test "an outline can't merge a root or a suspect into a chain" {
+  built = Sketch.of(6, chain(0, 5)).heap()
+  found = Places.of(built, [0, 1], [5], Outline { landmarks: [0, 5], chains: [[1, 2, 3, 4, 5]] })
+  expect found.of_node == [0, 2, 3, 3, 3, 1]
+}
