@@ -1,8 +1,10 @@
 // The whole job, from a heap and its suspects to a small snapshot that has been checked.
 import ./comparison { Comparison, Outcome }
-import ./heap { Heap }
+import ./heap { Heap, entry }
+import ./merging { is_fair_merge, places_in, reaches_alike, survives, survives_alike }
 import ./outline { Outline }
 import ./places { Places }
+import ./reach { leads_to }
 import ./reader
 import ./scanner { Chunks }
 import ./small { Small }
@@ -17,13 +19,56 @@ pub data Shrunk {
   suspects: List<Int>,
   ways: List<List<Way>>,
   comparison: Comparison,
+  landmarks: List<Int>,  // the entry, the suspects and what's shown of their ways, in the original
 }
 
 pub fn shrink(original: Heap, suspects: [Int], way_limit: WayLimit) -> Shrunk {
+  spec small = result.small.heap
+  spec place_of = result.small.places.of_node
+  claim place_of.size == original.node_count() and place_of[entry] == entry
+
+  // Every root and every suspect has a node to itself.
+  claim every node in original.roots() + suspects { result.small.places.is_shown(node) }
+  claim result.roots == places_in(place_of, original.roots())
+  claim result.suspects == places_in(place_of, suspects)
+
+  // Any node, and so any root, reaches a suspect in the small heap exactly if it did before.
+  claim every node, place in place_of {
+    every suspect in suspects {
+      leads_to(small.holds, [], place, place_of[suspect])
+        == leads_to(original.holds, [], node, suspect)
+    }
+  }
+
+  // Releasing any of the landmarks frees a node exactly if it frees whatever stands for that node.
+  claim every suspect in suspects { result.landmarks.has(suspect) }
+  claim every released: List<Int> {
+    if released.all(node => result.landmarks.has(node)) {
+      every node, place in place_of {
+        survives(small.holds, places_in(place_of, released), place)
+          == survives(original.holds, released, node)
+      }
+    }
+  }
+
   roots = original.roots()
   found = ways.find(original.holds, roots, suspects, way_limit)
   chosen = Outline.of(suspects, found.flat_map(to_suspect => to_suspect))
   made = Small.of(original, Places.of(original, roots, suspects, chosen))
+  spec placed = made.places.of_node
+  prove is_fair_merge(original.holds, chosen.landmarks, placed, made.heap.holds)
+  proof reaches_alike(original.holds, chosen.landmarks, placed, made.heap.holds)
+  prove every released: List<Int> {
+    if released.all(node => chosen.landmarks.has(node)) {
+      every node, place in placed {
+        survives(made.heap.holds, places_in(placed, released), place)
+          == survives(original.holds, released, node)
+      }
+    }
+  } by {
+    survives_alike(original.holds, chosen.landmarks, placed, made.heap.holds, released)
+  }
+
   snapshot = writer.write(made)
 
   // What's compared is read back from the very bytes that will be shared.
@@ -36,7 +81,7 @@ pub fn shrink(original: Heap, suspects: [Int], way_limit: WayLimit) -> Shrunk {
     Outcome.of(reread, reread.holds.reversed(), small_roots, small_suspects),
   ) else panic("the small snapshot doesn't treat the suspects as the original does")
 
-  small_ways = found.map(to_suspect => to_suspect.map(way => places_of(made, way)))
+  small_ways = found.map(to_suspect => to_suspect.map(way => steps_of(made, way)))
   Shrunk {
     snapshot,
     small: made,
@@ -44,12 +89,19 @@ pub fn shrink(original: Heap, suspects: [Int], way_limit: WayLimit) -> Shrunk {
     suspects: small_suspects,
     ways: small_ways,
     comparison: compared,
+    landmarks: chosen.landmarks,
   }
 }
 
-// A run of nodes that share a place gives it just once.
 fn places_of(made: Small, nodes: [Int]) -> List<Int> {
-  var found = nodes.map(node => Int(made.places.of_node[node]))
-  found.dedup()
-  found
+  claim result == places_in(made.places.of_node, nodes)
+
+  nodes.map(node => Int(made.places.of_node[node]))
+}
+
+// A run of nodes that share a place gives it just once.
+fn steps_of(made: Small, way: Way) -> Way {
+  var steps = places_of(made, way)
+  steps.dedup()
+  steps
 }

@@ -31,3 +31,17 @@ test "the size of the result doesn't grow with a chain or a subtree" {
   shrunk = shrink(Sketch.of(count + 1, chain(0, count)).heap(), [count / 2], 4)
   expect shrunk.small.heap.node_count() == 11
 }
+
+// The proofs cover releasing any landmark. This shows that the ways have no other single objects.
+test "each step of a way is a landmark or a chain" (seed: u64) {
+  drawn = Sketch.random(seed)
+  shrunk = shrink(drawn.heap(), drawn.random_suspects(seed), each(1, 4, 99))
+  for way in shrunk.ways.flat_map(to_suspect => to_suspect) {
+    for place in way {
+      expect match shrunk.small.places.roles[place] {
+        :single(_, node) => shrunk.landmarks.has(node)
+        :stand_in(replaces) => replaces == :chain
+      }
+    }
+  }
+}
