@@ -1,12 +1,12 @@
 // Why merging nodes that are alike changes nothing that a collection does. None of this runs.
 import graph { Graph }
-import ./heap { entry }
+import ./heap { Heap, entry }
 import ./reach {
   along_path, has_edge, leads_by_edge, leads_through, leads_to, leads_to_itself,
   leads_with_fewer_stops,
 }
 import ./signature { are_alike }
-import ./small { has_merged_edges, is_held_across }
+import ./small { bytes_in, has_merged_edges, is_held_across }
 
 // Whether `small` is `original` with some nodes merged, all of which are alike.
 pub spec fn is_fair_merge(
@@ -302,23 +302,6 @@ spec fn all_in_lead_to(holds: Graph, place_of: [u32], place: Int, to: Int) -> Bo
   }
 }
 
-pub proof fn reaches_alike(original: Graph, landmarks: [Int], place_of: [u32], small: Graph) {
-  require is_fair_merge(original, landmarks, place_of, small)
-  claim every from, place in place_of {
-    every to in landmarks {
-      leads_to(original, [], from, to) == leads_to(small, [], place, place_of[to])
-    }
-  } by {
-    if leads_to(original, [], from, to) {
-      no_way_is_lost(original, landmarks, place_of, small, [], [], from, to)
-    }
-
-    if leads_to(small, [], place, place_of[to]) {
-      no_way_to_a_landmark_is_invented(original, landmarks, place_of, small, from, to)
-    }
-  }
-}
-
 // The places of those that are nodes.
 pub spec fn places_in(place_of: [u32], nodes: [Int]) -> [Int] {
   nodes.map(node => if 0 <= node < place_of.size { Int(place_of[node]) } else { -1 })
@@ -329,7 +312,7 @@ pub spec fn survives(holds: Graph, released: [Int], node: Int) -> Bool {
   not released.has(entry) and not released.has(node) and leads_to(holds, released, entry, node)
 }
 
-pub proof fn survives_alike(
+proof fn survives_alike(
   original: Graph,
   landmarks: [Int],
   place_of: [u32],
@@ -362,5 +345,151 @@ pub proof fn survives_alike(
         original, landmarks, place_of, small, released, places, entry, node,
       )
     }
+  }
+}
+
+// What's left after that collection.
+pub spec fn surviving_bytes(collected: Heap, released: [Int]) -> Int {
+  range_list(0, collected.sizes.size).sum(node => if survives(collected.holds, released, node) {
+    collected.sizes.get(node) else 0
+  } else {
+    0
+  })
+}
+
+// The bytes of the first `node_count` nodes, added up by place, in the first `place_count` places.
+spec fn bytes_by_place(
+  sizes: [Size],
+  place_of: [u32],
+  is_counted: fn(Int) -> Bool,
+  node_count: Int,
+  place_count: Int,
+) -> Int {
+  if place_count <= 0 { return 0 }
+  last = place_count - 1
+  bytes_by_place(sizes, place_of, is_counted, node_count, last)
+    + if is_counted(last) { bytes_in(last, sizes, place_of, node_count) } else { 0 }
+}
+
+proof fn adds_one_node(
+  sizes: [Size],
+  place_of: [u32],
+  is_counted: fn(Int) -> Bool,
+  node: Int,
+  place_count: Int,
+) {
+  require 0 <= node < sizes.size == place_of.size
+  claim bytes_by_place(sizes, place_of, is_counted, node + 1, place_count)
+    == bytes_by_place(sizes, place_of, is_counted, node, place_count)
+      + if place_of[node] < place_count and is_counted(place_of[node]) { sizes[node] } else { 0 }
+
+  if place_count > 0 {
+    adds_one_node(sizes, place_of, is_counted, node, place_count - 1)
+  }
+}
+
+proof fn weighs_alike(
+  original: Heap,
+  place_of: [u32],
+  small: Heap,
+  released: [Int],
+  places: [Int],
+) {
+  require original.sizes.size == place_of.size
+  require every place, size in small.sizes {
+    size == bytes_in(place, original.sizes, place_of, place_of.size)
+  }
+
+  require every node, place in place_of {
+    place < small.sizes.size
+      and survives(original.holds, released, node) == survives(small.holds, places, place)
+  }
+
+  claim surviving_bytes(small, places) == surviving_bytes(original, released)
+
+  prove every count in 0..=small.sizes.size {
+    bytes_by_place(
+      original.sizes,
+      place_of,
+      place => survives(small.holds, places, place),
+      0,
+      count,
+    ) == 0
+  }
+
+  prove every count in 0..=small.sizes.size {
+    bytes_by_place(
+      original.sizes,
+      place_of,
+      place => survives(small.holds, places, place),
+      place_of.size,
+      count,
+    )
+      == range_list(0, count).sum(node => if survives(small.holds, places, node) {
+        small.sizes.get(node) else 0
+      } else {
+        0
+      })
+  }
+
+  prove every count in 0..=place_of.size {
+    bytes_by_place(
+      original.sizes,
+      place_of,
+      place => survives(small.holds, places, place),
+      count,
+      small.sizes.size,
+    )
+      == range_list(0, count).sum(node => if survives(original.holds, released, node) {
+        original.sizes.get(node) else 0
+      } else {
+        0
+      })
+  } by {
+    if count > 0 {
+      adds_one_node(
+        original.sizes,
+        place_of,
+        place => survives(small.holds, places, place),
+        count - 1,
+        small.sizes.size,
+      )
+    }
+  }
+}
+
+pub proof fn collects_alike(original: Heap, landmarks: [Int], place_of: [u32], small: Heap) {
+  require is_fair_merge(original.holds, landmarks, place_of, small.holds)
+  require landmarks.has(entry), place_of[entry] == entry
+  require original.sizes.size == place_of.size, small.sizes.size == small.holds.node_count
+  require every place, size in small.sizes {
+    size == bytes_in(place, original.sizes, place_of, place_of.size)
+  }
+
+  claim every from, place in place_of {
+    every to in landmarks {
+      leads_to(original.holds, [], from, to) == leads_to(small.holds, [], place, place_of[to])
+    }
+  } by {
+    if leads_to(original.holds, [], from, to) {
+      no_way_is_lost(original.holds, landmarks, place_of, small.holds, [], [], from, to)
+    }
+
+    if leads_to(small.holds, [], place, place_of[to]) {
+      no_way_to_a_landmark_is_invented(original.holds, landmarks, place_of, small.holds, from, to)
+    }
+  }
+
+  claim every released: List<Int> {
+    if released.all(node => landmarks.has(node)) {
+      surviving_bytes(small, places_in(place_of, released)) == surviving_bytes(original, released)
+        and every node, place in place_of {
+          survives(small.holds, places_in(place_of, released), place)
+            == survives(original.holds, released, node)
+        }
+    }
+  } by {
+    survives_alike(original.holds, landmarks, place_of, small.holds, released)
+    weighs_alike(original, place_of, small, released, places_in(place_of, released))
   }
 }

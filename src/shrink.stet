@@ -1,13 +1,13 @@
 // The whole job, from a heap and its suspects to a small snapshot that has been checked.
 import ./comparison { Comparison, Outcome }
 import ./heap { Heap, entry }
-import ./merging { is_fair_merge, places_in, reaches_alike, survives, survives_alike }
+import ./merging { collects_alike, places_in, survives, surviving_bytes }
 import ./outline { Outline }
 import ./places { Places }
 import ./reach { leads_to }
 import ./reader
 import ./scanner { Chunks }
-import ./small { Small }
+import ./small { Small, bytes_in }
 import ./ways { Way, WayLimit }
 import ./writer
 
@@ -40,6 +40,12 @@ pub fn shrink(original: Heap, suspects: [Int], way_limit: WayLimit) -> Shrunk {
     }
   }
 
+  // Each node weighs exactly what it replaces.
+  claim small.sizes.size == small.node_count() and small.sizes.sum() == original.sizes.sum()
+  claim every place, size in small.sizes {
+    size == bytes_in(place, original.sizes, place_of, place_of.size)
+  }
+
   // Releasing any of the landmarks frees a node exactly if it frees whatever stands for that node.
   claim every suspect in suspects { result.landmarks.has(suspect) }
   claim every released: List<Int> {
@@ -51,24 +57,18 @@ pub fn shrink(original: Heap, suspects: [Int], way_limit: WayLimit) -> Shrunk {
     }
   }
 
+  // So it frees the same number of bytes.
+  claim every released: List<Int> {
+    if released.all(node => result.landmarks.has(node)) {
+      surviving_bytes(small, places_in(place_of, released)) == surviving_bytes(original, released)
+    }
+  }
+
   roots = original.roots()
   found = ways.find(original.holds, roots, suspects, way_limit)
   chosen = Outline.of(suspects, found.flat_map(to_suspect => to_suspect))
   made = Small.of(original, Places.of(original, roots, suspects, chosen))
-  spec placed = made.places.of_node
-  prove is_fair_merge(original.holds, chosen.landmarks, placed, made.heap.holds)
-  proof reaches_alike(original.holds, chosen.landmarks, placed, made.heap.holds)
-  prove every released: List<Int> {
-    if released.all(node => chosen.landmarks.has(node)) {
-      every node, place in placed {
-        survives(made.heap.holds, places_in(placed, released), place)
-          == survives(original.holds, released, node)
-      }
-    }
-  } by {
-    survives_alike(original.holds, chosen.landmarks, placed, made.heap.holds, released)
-  }
-
+  proof collects_alike(original, chosen.landmarks, made.places.of_node, made.heap)
   snapshot = writer.write(made)
 
   // What's compared is read back from the very bytes that will be shared.

@@ -11,7 +11,7 @@ pub data Small {
 }
 
 pub fn Small.of(original: Heap, take placed: Places) -> Small {
-  claim result.places == old placed
+  claim result.places == old placed and original.sizes.size == result.places.of_node.size
 
   // Each node weighs exactly what the nodes in its place weighed, and the total is unchanged.
   claim result.heap.sizes.size == result.places.roles.size
@@ -58,7 +58,7 @@ pub spec fn is_held_across(holds: Graph, place_of: [u32], from: Int, to: Int) ->
 }
 
 // The bytes of those among the first `node_count` nodes that are in `place`.
-spec fn bytes_in(place: Int, sizes: [Size], place_of: [u32], node_count: Int) -> Int {
+pub spec fn bytes_in(place: Int, sizes: [Size], place_of: [u32], node_count: Int) -> Int {
   if not (0 < node_count <= sizes.size and node_count <= place_of.size) { return 0 }
   last = node_count - 1
   bytes_in(place, sizes, place_of, last) + if place_of[last] == place { sizes[last] } else { 0 }
