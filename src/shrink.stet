@@ -4,7 +4,7 @@ import ./heap { Heap, entry }
 import ./merging { collects_alike, places_in, survives, surviving_bytes }
 import ./outline { Outline }
 import ./places { Places }
-import ./reach { leads_to }
+import ./reach { has_edge, leads_to }
 import ./reader
 import ./scanner { Chunks }
 import ./small { Small, bytes_in }
@@ -64,6 +64,10 @@ pub fn shrink(original: Heap, suspects: [Int], way_limit: WayLimit) -> Shrunk {
     }
   }
 
+  // The bytes to share read back as that very heap. This holds because each call checks it.
+  claim reader.read(Chunks(result.snapshot)) returns saved
+    and has_same_sizes_and_edges(saved.heap, small)
+
   roots = original.roots()
   found = ways.find(original.holds, roots, suspects, way_limit)
   chosen = Outline.of(suspects, found.flat_map(to_suspect => to_suspect))
@@ -72,8 +76,7 @@ pub fn shrink(original: Heap, suspects: [Int], way_limit: WayLimit) -> Shrunk {
   snapshot = writer.write(made)
 
   // What's compared is read back from the very bytes that will be shared.
-  reread =
-    (reader.read(Chunks(snapshot)) catch e { panic("the small snapshot is damaged: {e}") }).heap
+  reread = read_back(snapshot, made.heap) else panic("the small snapshot isn't what was built")
   small_roots = places_of(made, roots)
   small_suspects = places_of(made, suspects)
   compared = Comparison.if_alike(
@@ -91,6 +94,36 @@ pub fn shrink(original: Heap, suspects: [Int], way_limit: WayLimit) -> Shrunk {
     comparison: compared,
     landmarks: chosen.landmarks,
   }
+}
+
+// Returns none unless `snapshot` has each node and each edge of `built`, and no others.
+fn read_back(snapshot: Str, built: Heap) -> Heap? {
+  saved = (reader.read(Chunks(snapshot)) catch _ { return none }).heap
+  if is_same_heap(saved, built) { saved } else { none }
+}
+
+// A snapshot lists the weak edges by their sources, so their order may differ.
+fn is_same_heap(saved: Heap, built: Heap) -> Bool {
+  claim if result { has_same_sizes_and_edges(saved, built) }
+
+  saved.sizes == built.sizes
+    and saved.node_count() == built.node_count()
+    and (every node in 0..built.node_count() {
+      saved.holds.successors(node) == built.holds.successors(node)
+    })
+    and saved.kinds == built.kinds
+    and saved.edge_kinds == built.edge_kinds
+    and saved.weak_edges == built.weak_edges.sorted_by(edge => edge.from)
+}
+
+spec fn has_same_sizes_and_edges(saved: Heap, built: Heap) -> Bool {
+  saved.sizes == built.sizes
+    and saved.holds.node_count == built.holds.node_count
+    and every from in 0..built.holds.node_count {
+      every to in 0..built.holds.node_count {
+        has_edge(saved.holds, from, to) == has_edge(built.holds, from, to)
+      }
+    }
 }
 
 fn places_of(made: Small, nodes: [Int]) -> List<Int> {

@@ -45,3 +45,20 @@ test "each step of a way is a landmark or a chain" (seed: u64) {
     }
   }
 }
+
+test "a slip in the saved bytes is noticed, even if the totals and the suspects don't show it" {
+  // Root 1 holds suspect 2, has a weak edge to it, and owns 3. Root 4 owns 5.
+  drawn = Sketch.of(6, [(0, 1), (1, 2), (1, 3), (0, 4), (4, 5)], weak: [(1, 2)])
+  shrunk = shrink(drawn.heap(), [2], 1)
+  expect read_back(shrunk.snapshot, shrunk.small.heap) is not none
+
+  slipped = each(
+    shrunk.snapshot.replace(",5,30,", ",5,31,").replace(",6,50,", ",6,49,"),  // a byte moves
+    shrunk.snapshot.replace(",2,0,28\n", ",2,0,35\n"),  // an edge leads to another stand-in
+    shrunk.snapshot.replace(",2,0,28\n", ",3,0,28\n"),  // an edge has another kind
+    shrunk.snapshot.replace(",6,0,7\n", ",6,0,14\n"),  // a weak edge leads elsewhere
+    shrunk.snapshot.replace("[9,1,1,", "[3,1,1,"),  // a node has another kind
+    shrunk.snapshot.replace("]}\n", ""),  // the end is missing
+  )
+  expect slipped != shrunk.snapshot and read_back(slipped, shrunk.small.heap) is none
+}
