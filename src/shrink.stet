@@ -64,6 +64,8 @@ pub fn shrink(original: Heap, suspects: [Int], way_limit: WayLimit) -> Shrunk {
     }
   }
 
+  claim result.snapshot == writer.write(result.small)
+
   // The bytes to share read back as that very heap. This holds because each call checks it.
   claim reader.read(Chunks(result.snapshot)) returns saved
     and has_same_sizes_and_edges(saved.heap, small)

@@ -22,6 +22,12 @@ pub fn Small.of(original: Heap, take placed: Places) -> Small {
 
   claim result.heap.sizes.sum() == original.sizes.sum()
 
+  // Each says how many nodes it replaces.
+  claim result.counts.size == result.places.roles.size
+  claim every place, count in result.counts {
+    count == result.places.of_node.count(each => each == place)
+  }
+
   // One place holds another exactly if one of its nodes held one of the other's.
   claim result.heap.holds.node_count == result.places.roles.size
   claim has_merged_edges(original.holds, result.places.of_node, result.heap.holds)

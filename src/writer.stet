@@ -34,7 +34,30 @@ fn edge_row(kind: EdgeKind, position: Int, to: u32) -> Text {
   "{Int(kind)},{name},{Int(to) * node_fields.size}"
 }
 
-pub fn write(shrunk: Small) -> Text {
+// A node's row has these numbers, in the order of `node_fields`.
+fn node_row(kind: Kind, name: Int, id: Int, size: Size, edge_count: Int) -> Text {
+  claim gives_size(result, size)
+
+  "{Int(kind)},{name},{id},{size},{edge_count},0,0"
+}
+
+// Whether the row has a number for each field, and the one for `self_size` is `size`.
+spec fn gives_size(row: [u8], size: Int) -> Bool {
+  numbers = row.parts(',')
+  numbers.size == node_fields.size and every column, field in node_fields {
+    if field == "self_size" { numbers[column] == signed_decimal(size) }
+  }
+}
+
+data Tables { nodes: List<Text>, edges: List<Text>, strings: List<Text> }
+
+fn Tables.of(shrunk: Small) -> Tables {
+  // There's a row for each node, with its exact weight.
+  claim result.nodes.size == shrunk.heap.node_count()
+  claim every place, row in result.nodes {
+    shrunk.heap.sizes.get(place) is some(size) and gives_size(row, size)
+  }
+
   built = shrunk.heap
   weak_edges = built.weak_edges.group_by(edge => Int(edge.from))
   var strings = Map<Text, Int>(), nodes = List<Text>(), edges = List<Text>()
@@ -53,11 +76,20 @@ pub fn write(shrunk: Small) -> Text {
     }
 
     name = strings.get_or_insert(labels.name_of(shrunk, place), strings.size)
-    kind = Int(built.kinds[place])
     id = labels.id_of(place)
-    nodes.push("{kind},{name},{id},{built.sizes[place]},{edges.size - edges_before},0,0")
+    nodes.push(
+      node_row(built.kinds[place], name, id, built.sizes[place], edges.size - edges_before)
+    )
   }
 
+  Tables { nodes, edges, strings: strings.keys() }
+}
+
+pub fn write(shrunk: Small) -> Text {
+  // The list of nodes is those rows, and nothing else.
+  claim result.contains("\n\"nodes\":[{Tables.of(shrunk).nodes.join("\n,")}],\n")
+
+  Tables { nodes, edges, strings } = Tables.of(shrunk)
   """
     \{"snapshot":{header(nodes.size, edges.size)},
     "nodes":[{nodes.join("\n,")}],
@@ -66,7 +98,7 @@ pub fn write(shrunk: Small) -> Text {
     "trace_tree":[],
     "samples":[],
     "locations":[],
-    "strings":[{strings.keys().map(text => json.quote(text)).join(",\n")}]}
+    "strings":[{strings.map(text => json.quote(text)).join(",\n")}]}
 
     """
 }
