@@ -1,39 +1,8 @@
 // These tests run the real main on a simulated machine.
 import json
-import random
 import server/scenarios { CommandResult, check_all_or_nothing, read_file, run_command }
-import ./sketch { Link, Sketch, chain }
-
-// A snapshot of `drawn` whose ids, names, indexes and other contents all come from `secret`.
-fn private_snapshot(drawn: Sketch, secret: u64) -> Text {
-  var rng = random.new(secret), nodes = List<Int>(), edges = List<Int>()
-  strings = List.filled_by(1 + rng.below(9), _ => "payee {rng.below(1 << 40)}")
-  for node, kind in drawn.kinds {
-    links = drawn.links.filter(link => link.from == node)
-    nodes.extend([Int(kind), rng.below(strings.size), private_id(node, secret), drawn.sizes[node]])
-    nodes.extend([links.size, rng.below(1 << 30), rng.below(3)])
-    for link in links {
-      name = rng.below(if link.kind is :element | :hidden { 1 << 30 } else { strings.size })
-      edges.extend([Int(link.kind), name, 7 * link.to])
-    }
-  }
-
-  """
-    \{"snapshot":\{"title":"{strings[0]}","meta":\{
-    "node_fields":["type","name","id","self_size","edge_count","trace_node_id","detachedness"],
-    "node_types":[["hidden","array","string","object","code","closure","regexp","number","native",
-    "synthetic","concatenated string","sliced string","symbol","bigint","object shape"]],
-    "edge_fields":["type","name_or_index","to_node"],
-    "edge_types":[["context","element","property","internal","hidden","shortcut","weak"]]},
-    "node_count":{drawn.kinds.size},"edge_count":{drawn.links.size}},
-    "nodes":{json.encode(nodes)},"edges":{json.encode(edges)},
-    "locations":[0,{rng.below(1 << 30)},1,1],"strings":{json.encode(strings)}}
-    """
-}
-
-fn private_id(node: Int, secret: u64) -> Int {
-  7000 + Int(secret % 1000) * 64 + (node ^ Int(secret % 64))
-}
+import ./disguise { Meanings, private_id, private_snapshot }
+import ./sketch { Sketch, chain }
 
 // Root 1 holds suspect 12 by a chain, and root 15 holds it directly. Suspect 12 owns 13 and 14.
 // Root 16 has only a weak edge to suspect 17. With a secret of 0, node n has the id 7000 + n.
@@ -96,10 +65,11 @@ test "heaps that differ only in their contents give the very same output" (
   second_secret: u64,
 ) with scenarios {
   drawn = Sketch.random(seed)
+  meant = Meanings.random(drawn, seed)
   with_tool(() => {
     outputs = [first_secret, second_secret].map(secret => {
       ids = drawn.random_suspects(seed).map(node => "@{private_id(node, secret)}").join(" ")
-      ran = run_command("- {ids} -o out", input: private_snapshot(drawn, secret))
+      ran = run_command("- {ids} -o out", input: private_snapshot(drawn, secret, meant))
       (ran, read_file("out"))
     })
 

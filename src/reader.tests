@@ -1,4 +1,6 @@
+import ./disguise { private_id, private_snapshot }
 import ./scanner { Chunks, Malformed }
+import ./sketch { Sketch }
 
 // A global object has a WeakMap's table and a key, and the pair's value is the last node.
 const sample = """
@@ -46,6 +48,31 @@ test "the strings may be the last member" {
 test "a WeakMap's value goes when its key does" {
   expect not parse(sample).heap.survivors(released: 4)[5]
   expect parse(sample.replace("WeakMap", "Map")).heap.survivors(released: 4)[5]
+}
+
+// Sketches have few weak and internal edges, which are the ones that a string can affect.
+fn with_many_pairs(take drawn: Sketch) -> Sketch {
+  var changed = drawn
+  for at, edit link in changed.links {
+    if at % 3 == 0 { link.kind = :weak } else if at % 3 == 1 { link.kind = :internal }
+  }
+
+  changed
+}
+
+test "strings name the engine's roots and a table's edges, and change nothing else" (
+  seed: u64,
+  secret: u64,
+) {
+  drawn = if each(false, true) { with_many_pairs(Sketch.random(seed)) } else { Sketch.random(seed) }
+  meant = disguise.Meanings.random(drawn, seed)
+  var found = parse(private_snapshot(drawn, secret, meant)), expected = drawn.heap()
+  expect found.heap.engine_roots == meant.engine_roots
+  expect found.ids == List.filled_by(drawn.kinds.size, node => private_id(node, secret))
+
+  found.heap.weak_edges.sort_by(edge => (edge.from, edge.to))
+  expected.weak_edges.sort_by(edge => (edge.from, edge.to))
+  expect Sketch.from_heap(found.heap) == Sketch.from_heap(expected)
 }
 
 fn damage_after(original: Str, replacement: Str) -> Damage? {
