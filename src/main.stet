@@ -2,10 +2,22 @@
 import cli
 import io
 import ./reader { Snapshot }
-import ./report
-import ./shrink
+import ./share
 import ./suspects
 import ./ways { WayLimit }
+
+// All that's saved or printed is what `share` made, and it's saved whole or not at all.
+claim before io.save(_, contents, _) {
+  any share.share(_, _, _) returned shared { contents == shared.snapshot }
+}
+
+claim before io.write_stdout(text) {
+  any share.share(_, _, _) returned shared { text == shared.comparison }
+}
+
+claim before io.write_stdout(_) { io.save returned _ }
+claim never uses files except [files.read, io.save]
+claim never uses Stdout except [io.write_stdout, cli.read, cli.report]
 
 type Suspects = List<suspects.Id> where it.size > 0
 
@@ -44,7 +56,14 @@ fn load(options: Options) -> Snapshot {
 }
 
 fn run(options: Options) {
-  Snapshot { heap, ids } = load(options) catch e {
+  claim before share.share(private, named, _) {
+    named == options.suspects and last load returned loaded and identical(loaded, private)
+  }
+
+  claim before io.save(path, _, _) { path == options.out.path() }
+  claim if succeeds { io.save returned _ and io.write_stdout returned _ }
+
+  private = load(options) catch e {
     fail match e {
       Failure(failure) => failure
       io.Error(reason) => Failure { exit: :cant_start, message: "{reason}" }
@@ -52,16 +71,15 @@ fn run(options: Options) {
     }
   }
 
-  nodes = suspects.find(ids, options.suspects) catch e {
+  shared = share.share(private, options.suspects, options.ways) catch e {
     fail Failure { exit: :refused, message: "{e}" }
   }
 
-  shrunk = shrink.shrink(heap, nodes, options.ways)
-  io.save(options.out.path(), shrunk.snapshot) catch e {
+  io.save(options.out.path(), shared.snapshot) catch e {
     fail Failure { exit: :not_saved, message: "{e}" }
   }
 
-  io.write_stdout(report.write(shrunk)) catch e {
+  io.write_stdout(shared.comparison) catch e {
     fail Failure { exit: :not_saved, message: "the comparison is incomplete: {e}" }
   }
 }

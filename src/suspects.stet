@@ -28,6 +28,13 @@ BadSuspect is Shown {
 
 // Returns each suspect's node, given the id of every node.
 pub fn find(ids: [Number], suspects: [Id]) -> List<Int> {
+  claim if succeeds {
+    result.size == suspects.size and every position, suspect in suspects {
+      0 <= result[position] < ids.size
+        and every node, id in ids { (id == suspect.number) == (node == result[position]) }
+    }
+  }
+
   var nodes = List<Int>()
   for suspect in suspects {
     node = ids.find_where(id => id == suspect.number) else fail BadSuspect.missing(suspect.number)

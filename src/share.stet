@@ -1,0 +1,46 @@
+// Makes all that the user sends on: the small snapshot and the comparison.
+import ./heap { Heap }
+import ./reader { Snapshot }
+import ./report
+import ./shrink
+import ./suspects { Id }
+import ./ways { WayLimit }
+
+pub data Shared { snapshot: Text, comparison: Text }
+
+pub fn share(private: Snapshot, named: [Id], way_limit: WayLimit) -> Shared uses nothing {
+  spec made = shrink.shrink(private.heap, suspects.find(private.ids, named), way_limit)
+  claim if succeeds {
+    result.snapshot == made.snapshot and result.comparison == report.write(made)
+  }
+
+  shrunk = shrink.shrink(private.heap, suspects.find(private.ids, named), way_limit)
+  Shared { comparison: report.write(shrunk), snapshot: shrunk.snapshot }
+}
+
+// All that may be revealed. The fields are listed so that a new one isn't let in unnoticed.
+spec fn have_same_shape(first: Heap, second: Heap) -> Bool {
+  first.kinds == second.kinds
+    and first.sizes == second.sizes
+    and identical(first.holds, second.holds)
+    and first.edge_kinds == second.edge_kinds
+    and first.weak_edges == second.weak_edges
+    and identical(first.engine_roots, second.engine_roots)
+}
+
+// Two snapshots of the same shape, with the same nodes as suspects, give the very same output,
+// whatever their ids and whatever else the reader kept.
+pub proof fn only_the_shape_is_shared(
+  first: Snapshot,
+  first_named: [Id],
+  second: Snapshot,
+  second_named: [Id],
+  way_limit: WayLimit,
+) {
+  require have_same_shape(first.heap, second.heap)
+  claim if share(first, first_named, way_limit) returns one
+      and share(second, second_named, way_limit) returns other
+      and suspects.find(first.ids, first_named) == suspects.find(second.ids, second_named) {
+    one == other
+  }
+}
