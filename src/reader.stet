@@ -33,6 +33,8 @@ type Nodes {
   edge_counts: List<u32> = [],
   synthetic_by_name: Map<Int, List<Int>> = Map(),
   last_name: Int = 0,
+  total_size: Int = 0,
+  total_edges: Int = 0,
 }
 
 type Edges {
@@ -132,30 +134,41 @@ fn read_rows<S: Iterator of List<u8>, E>(
 }
 
 fn read_nodes<S: Iterator of List<u8>>(edit input: Scanner<S>, described: Layout) -> Nodes {
-  columns = described.nodes
-  var nodes = Nodes {}, total_size = 0, total_edges = 0
-  is_complete = read_rows(edit input, columns.width, described.node_count, row => {
-    kind = described.kinds.get(row[columns.kind]) else fail Damage.node_kind
-    total_size += row[columns.size]
-    if total_size > max_number { fail Damage.too_heavy }
-    total_edges += row[columns.edge_count]
-    if total_edges > described.edge_count { fail Damage.edge_count }
-
-    name = row[columns.name]
-    if kind == :synthetic {
-      nodes.synthetic_by_name.get_or_insert(name, []).push(nodes.ids.size)
-    }
-
-    nodes.last_name = max(nodes.last_name, name)
-    nodes.kinds.push(kind)
-    nodes.sizes.push(row[columns.size])
-    nodes.ids.push(row[columns.id])
-    nodes.edge_counts.push(u32(row[columns.edge_count]))
-  })
-
+  var nodes = Nodes {}
+  is_complete = read_rows(
+    edit input,
+    described.nodes.width,
+    described.node_count,
+    row => nodes.add_row(described, row),
+  )
   if not is_complete { fail Damage.node_count }
-  if total_edges != described.edge_count { fail Damage.edge_count }
+  if nodes.total_edges != described.edge_count { fail Damage.edge_count }
   nodes
+}
+
+inline fn Nodes.add_row(edit self, described: Layout, row: [Number]) {
+  // What goes into the heap comes from these three columns, and so not from a name or an id.
+  claim if succeeds {
+    @kinds == old @kinds + [described.kinds[row[described.nodes.kind]]]
+      and @sizes == old @sizes + [row[described.nodes.size]]
+      and @edge_counts == old @edge_counts + [u32(row[described.nodes.edge_count])]
+  }
+
+  columns = described.nodes
+  kind = described.kinds.get(row[columns.kind]) else fail Damage.node_kind
+  @total_size += row[columns.size]
+  if @total_size > max_number { fail Damage.too_heavy }
+  @total_edges += row[columns.edge_count]
+  if @total_edges > described.edge_count { fail Damage.edge_count }
+
+  name = row[columns.name]
+  if kind == :synthetic { @synthetic_by_name.get_or_insert(name, []).push(@ids.size) }
+
+  @last_name = max(@last_name, name)
+  @kinds.push(kind)
+  @sizes.push(row[columns.size])
+  @ids.push(row[columns.id])
+  @edge_counts.push(u32(row[columns.edge_count]))
 }
 
 // The edges come in the order of their sources, and `edge_counts` says how many each has.
@@ -164,25 +177,15 @@ fn read_edges<S: Iterator of List<u8>>(
   described: Layout,
   edge_counts: [u32],
 ) -> Edges {
-  columns = described.edges
   var edges = Edges {}, remaining = edge_counts[0]
-  is_complete = read_rows(edit input, columns.width, described.edge_count, row => {
+  is_complete = read_rows(edit input, described.edges.width, described.edge_count, row => {
     while remaining == 0 {
       edges.holds.end_node()
       remaining = edge_counts.get(edges.holds.node_count) else fail Damage.edge_count
     }
 
     remaining -= 1
-    some(some(kind)) = described.edge_kinds.get(row[columns.kind]) else fail Damage.edge_kind
-
-    // A target is written as the position of its row's first number.
-    target = row[columns.target] / described.nodes.width
-    is_aligned = target * described.nodes.width == row[columns.target]
-    if not is_aligned or target >= described.node_count { fail Damage.edge_target }
-
-    // These two kinds have an index in place of a name.
-    name = if kind is :element | :hidden { 0 } else { row[columns.name] }
-    edges.add(kind, u32.of(name) else fail Damage.name, target)
+    edges.add_row(described, row)
   })
 
   if not is_complete { fail Damage.edge_count }
@@ -191,7 +194,32 @@ fn read_edges<S: Iterator of List<u8>>(
 }
 
 // Adds an edge from the node that `holds` is building.
-fn Edges.add(edit self, kind: EdgeKind, name: u32, target: Int) {
+inline fn Edges.add_row(edit self, described: Layout, row: [Number]) {
+  // Its kind and its target come from their own columns, and so not from its name or its index.
+  spec to = row[described.edges.target] / described.nodes.width
+  claim if succeeds {
+    to < described.node_count and match described.edge_kinds[row[described.edges.kind]] {
+      none => false
+      some(:weak) => @weak == old @weak + [WeakEdge { from: u32(@holds.node_count), to: u32(to) }]
+        and @holds.targets == old @holds.targets
+        and @kinds == old @kinds
+      some(kind) => @holds.targets == old @holds.targets + [u32(to)]
+        and @kinds == old @kinds + [kind]
+        and @weak == old @weak
+    }
+  }
+
+  columns = described.edges
+  some(some(kind)) = described.edge_kinds.get(row[columns.kind]) else fail Damage.edge_kind
+
+  // A target is written as the position of its row's first number.
+  target = row[columns.target] / described.nodes.width
+  is_aligned = target * described.nodes.width == row[columns.target]
+  if not is_aligned or target >= described.node_count { fail Damage.edge_target }
+
+  // These two kinds have an index in place of a name.
+  name =
+    u32.of(if kind is :element | :hidden { 0 } else { row[columns.name] }) else fail Damage.name
   @last_name = max(@last_name, Int(name))
   if kind == :weak {
     return @weak.push(WeakEdge { from: u32(@holds.node_count), to: u32(target) })
