@@ -2,7 +2,8 @@
 import json
 import server/scenarios { CommandResult, check_all_or_nothing, read_file, run_command }
 import ./disguise { Meanings, private_id, private_snapshot }
-import ./sketch { Sketch, chain }
+import ./heap { EdgeKind, Kind }
+import ./sketch { Link, Sketch, chain }
 
 // Root 1 holds suspect 12 by a chain, and root 15 holds it directly. Suspect 12 owns 13 and 14.
 // Root 16 has only a weak edge to suspect 17. With a secret of 0, node n has the id 7000 + n.
@@ -74,6 +75,85 @@ test "heaps that differ only in their contents give the very same output" (
     })
 
     expect outputs[0].0.exit_code == 0 and outputs[0] == outputs[1]
+  })
+}
+
+// A saved snapshot as any JSON parser sees it, without our reader.
+data Saved { drawn: Sketch, names: List<Text> }
+
+fn Saved.parse(text: Str) -> Saved {
+  file = json.parse(text)
+  strings = file.at("strings").decode<List<Text>>()
+  edges = file.at("edges").decode<List<Size>>()
+  var saved = Saved { drawn: Sketch { kinds: [], sizes: [], links: [] }, names: [] }
+  for row in file.at("nodes").decode<List<Size>>().chunks(7) {
+    from = saved.names.size
+    expect row[2] == from + 1
+    saved.names.push(strings[row[1]])
+    saved.drawn.kinds.push(Kind.all[row[0]])
+    saved.drawn.sizes.push(row[3])
+    for _ in 0..row[4] {
+      at = 3 * saved.drawn.links.size
+      saved.drawn.links.push(Link { from, to: edges[at + 2] / 7, kind: EdgeKind.all[edges[at]] })
+    }
+  }
+
+  saved
+}
+
+// The places of the single objects that the comparison lists on the ways.
+fn shown_on_ways(comparison: Str) -> List<Int> {
+  steps =
+    comparison.lines().filter(line => line.starts_with("  @") and not line.contains("chain of"))
+  steps.map(line => (line.trim().cut(' ').0.trim_prefix("@").to_int() else panic("no id")) - 1)
+}
+
+// Node n weighs 2^n bytes here, so a size in the saved file spells out which nodes it replaces.
+test "the saved file counts each object once, and collects as the original does" (seed: u64)
+    with scenarios {
+  var drawn = Sketch.random(seed)
+  drawn.sizes = List.filled_by(drawn.sizes.size, node => Size(1 << node))
+  suspects = drawn.random_suspects(seed)
+  with_tool(() => {
+    ids = suspects.map(node => "@{private_id(node, seed)}").join(" ")
+    input = private_snapshot(drawn, seed, Meanings.random(drawn, seed))
+    ran = run_command("- {ids} -o out --ways {1 + seed % 4}", input)
+    Saved { drawn: small, names } = Saved.parse(read_file("out") else "")
+
+    expect small.sizes.sum() == drawn.sizes.sum()
+    place_of = drawn.sizes.map(bit => {
+      expect small.sizes.count(size => (size & bit) != 0) == 1
+      small.sizes.find_where(size => (size & bit) != 0) else panic("it was counted")
+    })
+
+    for place, name in names {
+      count = place_of.count(each_place => each_place == place)
+      is_stand_in = name[0].is_digit() or name.starts_with("chain of ")
+      expect if is_stand_in {
+        name.trim_prefix("chain of ").starts_with("{count} object")
+      } else {
+        count == 1
+      }
+    }
+
+    roots = drawn.heap().roots()
+    expect small.heap().roots() == roots.map(root => Int(place_of[root])).sorted()
+    for position, suspect in suspects {
+      expect names[place_of[suspect]].starts_with("suspect {position + 1} (")
+      for root in roots {
+        expect small.kept_by(place_of[root])[place_of[suspect]] == drawn.kept_by(root)[suspect]
+      }
+    }
+
+    shown = shown_on_ways(ran.stdout)
+    for place in shown {
+      released = [place, shown[Int(seed % 97) % shown.size]]
+      is_kept = small.kept_by(0, released)
+      nodes =
+        released.map(each_place => place_of.find(Size(each_place)) else panic("an empty place"))
+      expect drawn.kept_by(0, nodes.map(node => Int(node)))
+        == place_of.map(its_place => is_kept[its_place])
+    }
   })
 }
 
