@@ -37,7 +37,6 @@ pub fn Components.of(holds: Graph, landmarks: [Int]) -> Components {
 
   var search = Search(holds, landmarks)
   for start in 0..holds.node_count {
-    invariant identical(search.holds, holds) and search.landmarks == landmarks
     invariant search.visits.is_empty()
     invariant every node in 0..start { search.marks[node] != unseen }
 
@@ -45,7 +44,6 @@ pub fn Components.of(holds: Graph, landmarks: [Int]) -> Components {
     search.enter(start)
     while not search.visits.is_empty() {
       invariant identical(search.holds, holds) and search.landmarks == landmarks
-      invariant every node in 0..=start { search.marks[node] != unseen }
 
       search.step()
     }
@@ -157,17 +155,7 @@ fn Search.new(holds: Graph, landmarks: [Int]) -> Search {
     and result.visits.is_empty()
 
   var marks = List.filled(holds.node_count, unseen)
-  for position, landmark in landmarks {
-    invariant every node, mark in marks {
-      if mark == unseen {
-        not landmarks[..position].has(node)
-      } else {
-        closed <= mark < closed + position and landmarks[mark - closed] == node
-      }
-    }
-
-    marks[landmark] = closed + u32(position)
-  }
+  for position, landmark in landmarks { marks[landmark] = closed + u32(position) }
 
   prove every node in 0..marks.size { leads_to(holds, landmarks, node, node) } by {
     leads_to_itself(holds, landmarks, node)
@@ -207,6 +195,7 @@ inline fn Search.enter(edit self, node: Size) {
   claim @marks[node] != unseen
 
   proof leads_to_itself(@holds, @landmarks, node)
+  // The open nodes all lead to the current one, and so to this.
   prove every earlier in @open { leads_to(@holds, @landmarks, earlier, node) } by {
     leads_by_edge(@holds, @landmarks, @current(), node)
     leads_through(@holds, @landmarks, earlier, @current(), node)
@@ -243,11 +232,6 @@ inline fn Search.return_to_parent(edit self) {
   spec parent = @open[@visits[@visits.size - 2].position]
   proof leads_through(@holds, @landmarks, parent, @current(), @open[child.low])
   proof leads_through(@holds, @landmarks, @current(), @open[child.low], parent)
-  prove every position in child.position..@open.size {
-    leads_to(@holds, @landmarks, @open[position], parent)
-  } by {
-    leads_through(@holds, @landmarks, @open[position], @current(), parent)
-  }
 
   last = @visits.size - 1
   low = min(@visits[last - 1].low, @visits[last].low)
@@ -273,7 +257,6 @@ inline fn Search.close_component(edit self) {
   if mark == unseen { panic("a graph has too few nodes for this many components") }
   spec marks = @marks
   for position in first..@open.size {
-    invariant @marks.size == marks.size
     invariant every node, had in marks {
       @marks[node] == if first <= had < position { mark } else { had }
     }

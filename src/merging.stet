@@ -57,7 +57,6 @@ proof fn no_way_is_lost(
     }
   } by {
     if near_place != far_place {
-      prove is_held_across(original, place_of, near_place, far_place)
       leads_by_edge(small, small_stops, near_place, far_place)
       leads_through(small, small_stops, start, near_place, far_place)
     }
@@ -93,6 +92,7 @@ proof fn holder_leads_on(holds: Graph, landmarks: [Int], stops: [Int], start: In
       leads_to(holds, stops, start, node)
     }
   } by {
+    // A path that passes no landmark passes none that was released.
     leads_with_fewer_stops(holds, landmarks, stops, holder, node)
     leads_through(holds, stops, start, holder, node)
   }
@@ -124,7 +124,6 @@ proof fn leads_to_alike(
     }
   } by {
     leads_by_edge(holds, landmarks, near, far)
-    holder_leads_on(holds, landmarks, stops, start, near)
     prove every holder in landmarks {
       if leads_to(holds, landmarks, holder, near) and not landmarks.has(near) {
         leads_to(holds, landmarks, holder, far)
@@ -210,7 +209,6 @@ proof fn held_leads_on(holds: Graph, landmarks: [Int], node: Int, goal: Int) {
       leads_to(holds, [], node, goal)
     }
   } by {
-    leads_with_fewer_stops(holds, landmarks, [], node, held)
     leads_through(holds, [], node, held, goal)
   }
 }
@@ -233,7 +231,6 @@ proof fn alike_leads_to(holds: Graph, landmarks: [Int], node: Int, other: Int, g
     }
   } by {
     leads_by_edge(holds, landmarks, near, far)
-    held_leads_on(holds, landmarks, far, goal)
     prove every held in landmarks {
       if leads_to(holds, landmarks, far, held) and not landmarks.has(far) {
         leads_to(holds, landmarks, near, held)
@@ -328,11 +325,7 @@ proof fn survives_alike(
   }
 
   places = places_in(place_of, released)
-  prove every at in 0..released.size {
-    0 <= released[at] < place_of.size and places[at] == place_of[released[at]]
-  }
 
-  prove are_places_of(landmarks, place_of, released, places)
   prove every node, place in place_of {
     leads_to(original, released, entry, node) == leads_to(small, places, entry, place)
   } by {

@@ -136,8 +136,6 @@ pub fn Places.of(original: Heap, roots: [Int], suspects: [Int], chosen: Outline)
   root_set = Set.of(roots)
   singles = chosen.landmarks + roots
   for done, node in singles {
-    invariant identical(placer.signatures, signatures)
-      and placer.places.of_node.size == original.node_count()
     invariant every role in placer.places.roles { role is :single(_, _) }
     invariant every at in 0..done {
       placer.places.of_node.get(singles[at]) is some(place) and place != unplaced
@@ -156,11 +154,7 @@ pub fn Places.of(original: Heap, roots: [Int], suspects: [Int], chosen: Outline)
   for chain in chosen.chains {
     invariant placer.has_added_to(signatures, shown)
 
-    for node in chain {
-      invariant placer.has_added_to(signatures, shown)
-
-      placer.merge(node, is_chain: true)
-    }
+    for node in chain { placer.merge(node, is_chain: true) }
 
     placer.open.clear()  // Nothing else may join this chain's stand-ins.
   }
@@ -172,8 +166,6 @@ pub fn Places.of(original: Heap, roots: [Int], suspects: [Int], chosen: Outline)
     placer.merge(node, is_chain: false)
   }
 
-  prove every node in singles { placer.places.is_shown(node) }
-  prove every node in chosen.landmarks { placer.places.is_shown(node) }
   placer.places
 }
 

@@ -65,12 +65,6 @@ pub proof fn leads_through(holds: Graph, stops: [Int], from: Int, middle: Int, t
 pub proof fn leads_with_fewer_stops(holds: Graph, stops: [Int], fewer: [Int], from: Int, to: Int) {
   require leads_to(holds, stops, from, to), every stop in fewer { stops.has(stop) }
   claim leads_to(holds, fewer, from, to)
-
-  prove every path: Path {
-    if is_path(holds, stops, path.nodes, from, to) { leads_to(holds, fewer, from, to) }
-  } by {
-    by_path(holds, fewer, path, from, to)
-  }
 }
 
 // Induction along a path: what's true at its start, and is passed on by each edge that it could

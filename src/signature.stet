@@ -87,15 +87,7 @@ fn Spread.new(component_count: Size, landmark_count: Size) -> Spread {
   }
 
   var sets = Sets {}, by_component = List.filled(component_count, no_landmarks)
-  for landmark in 0..landmark_count {
-    invariant every component, id in by_component {
-      id < sets.members.size and every position: Int {
-        sets.members[id].has(position) == (component == position < landmark)
-      }
-    }
-
-    by_component[landmark] = sets.id_of(BitSet.of([landmark]))
-  }
+  for landmark in 0..landmark_count { by_component[landmark] = sets.id_of(BitSet.of([landmark])) }
 
   Spread { sets, by_component }
 }
@@ -123,9 +115,7 @@ fn spread_holders(holds: Graph, landmarks: [Int], parts: Components) -> Spread {
   claim result.is_finished(holds, landmarks, parts, :holders)
 
   var spread = Spread(parts.count, landmarks.size)
-  proof starts_sound(spread, holds, landmarks, parts, :holders)
   for turn, landmark in landmarks {
-    invariant spread.is_sound(holds, landmarks, parts, :holders)
     invariant every done in 0..turn {
       spread.is_settled(holds, landmarks, parts, :holders, landmarks[done])
     }
@@ -134,7 +124,6 @@ fn spread_holders(holds: Graph, landmarks: [Int], parts: Components) -> Spread {
   }
 
   for turn, node in reverse parts.order {
-    invariant spread.is_sound(holds, landmarks, parts, :holders)
     invariant every landmark in landmarks {
       spread.is_settled(holds, landmarks, parts, :holders, landmark)
     }
@@ -163,24 +152,12 @@ inline fn Spread.pass_on(edit self, holds: Graph, landmarks: [Int], parts: Compo
   from = parts.labels[node]
   targets = holds.successors(node)
   for at, target in targets {
-    invariant @is_sound(holds, landmarks, parts, :holders)
-    invariant every component in 0..parts.count {
-      every position: u32 {
-        if (old self).has(component, position) {
-          @has(component, position)
-        } else {
-          if component >= from >= landmarks.size { not @has(component, position) }
-        }
-      }
-    }
-
     invariant every done in targets[..at] {
       done < parts.labels.size
         and (parts.labels[done] < landmarks.size or @includes(parts.labels[done], from))
     }
 
     to = parts.labels[target]
-    prove has_edge(holds, node, target)
     if to < landmarks.size { continue }
     proof crosses_edge(self, holds, landmarks, parts, :holders, node, target)
     @pass(from, to)
@@ -193,9 +170,7 @@ fn spread_held(holds: Graph, landmarks: [Int], parts: Components) -> Spread {
   claim result.is_finished(holds, landmarks, parts, :held)
 
   var spread = Spread(parts.count, landmarks.size)
-  proof starts_sound(spread, holds, landmarks, parts, :held)
   for turn, node in parts.order {
-    invariant spread.is_sound(holds, landmarks, parts, :held)
     invariant every done in 0..turn {
       spread.is_settled(holds, landmarks, parts, :held, parts.order[done])
     }
@@ -222,22 +197,12 @@ inline fn Spread.gather(edit self, holds: Graph, landmarks: [Int], parts: Compon
   targets = holds.successors(node)
   for at, target in targets {
     invariant @is_sound(holds, landmarks, parts, :held)
-    invariant every component in 0..parts.count {
-      every position: u32 {
-        if (old self).has(component, position) {
-          @has(component, position)
-        } else {
-          if component != to { not @has(component, position) }
-        }
-      }
-    }
 
     invariant every done in targets[..at] {
       done < parts.labels.size and @includes(to, parts.labels[done])
     }
 
     from = parts.labels[target]
-    prove has_edge(holds, node, target)
     proof crosses_edge(self, holds, landmarks, parts, :held, target, node)
     @pass(from, to)
   }

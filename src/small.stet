@@ -167,7 +167,6 @@ fn edges_between(original: Heap, placed: Places) -> List<List<Edge>> {
       if to == from { continue }
       kind = if is_single[from] { original.edge_kinds[first + position] } else { :internal }
       prove has_edge(original.holds, node, target)
-      prove is_held_across(original.holds, placed.of_node, from, to)
       edges[from].add(Edge { to, kind })
     }
   }
@@ -186,9 +185,6 @@ fn graph_of(edges: [List<Edge>]) -> Graph {
   targets = edges.map(from => from.map(edge => edge.to))
   built = Graph.of_u32_lists(targets)
   prove every from in 0..edges.size { built.successors(from) == targets[from] }
-  prove every from in 0..edges.size {
-    every to: u32 { built.has_edge(from, to) == targets[from].has(to) }
-  }
 
   built
 }

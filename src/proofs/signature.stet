@@ -74,21 +74,6 @@ spec fn Spread.is_finished(
     and every node in 0..holds.node_count { @is_settled(holds, landmarks, parts, tie, node) }
 }
 
-proof fn starts_sound(spread: Spread, holds: Graph, landmarks: [Int], parts: Components, tie: Tie) {
-  require parts.are_of(holds, landmarks), spread.by_component.size == parts.count
-  require every component in 0..parts.count {
-    every position: u32 {
-      spread.has(component, position) == (component == position < landmarks.size)
-    }
-  }
-
-  claim spread.is_sound(holds, landmarks, parts, tie)
-
-  prove every landmark in landmarks { leads_to(holds, landmarks, landmark, landmark) } by {
-    leads_to_itself(holds, landmarks, landmark)
-  }
-}
-
 // The landmarks that `giver` is tied to are tied to the whole component of its neighbor `taker`.
 proof fn crosses_edge(
   spread: Spread,
@@ -115,6 +100,8 @@ proof fn crosses_edge(
     }
   } by {
     landmark = landmarks[position]
+
+    // The path is the giver's, then the edge, and then one inside the taker's component.
     if tie == :holders {
       leads_by_edge(holds, landmarks, giver, taker)
       leads_through(holds, landmarks, landmark, giver, taker)
@@ -180,6 +167,5 @@ proof fn tells_apart(spread: Spread, holds: Graph, landmarks: [Int], parts: Comp
     }
   } by {
     misses_nothing(spread, holds, landmarks, parts, tie, first, landmark)
-    prove spread.has(second_label, parts.labels[landmark])
   }
 }
