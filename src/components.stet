@@ -10,6 +10,8 @@ pub data Components {
   order: List<u32>,   // the nodes that aren't landmarks, by rising label
 }
 
+// Whether the nodes of each component lead to each other, `order` misses none, and no edge leads to
+// a higher label unless it starts at a landmark.
 pub spec fn Components.are_of(self, holds: Graph, landmarks: [Int]) -> Bool {
   @labels.size == holds.node_count
     and landmarks.size <= @count
@@ -74,6 +76,7 @@ type Search {
   visits: List<Visit> = [],
   order: List<u32> = [],
 }
+  // The marks agree with `open`, `landmarks` and `order`.
   claim @marks.size == @holds.node_count and @landmarks.size <= @count and closed + @count <= unseen
   claim @open.size <= closed
     and every position, node in @open { node < @marks.size and @marks[node] == position }
@@ -94,6 +97,7 @@ type Search {
   claim every later in 0..@order.size {
     every turn in 0..later { @marks[@order[turn]] <= @marks[@order[later]] }
   }
+  // A closed component's nodes lead to each other, and otherwise only to components closed earlier.
   claim every from in 0..@marks.size {
     every to in 0..@marks.size {
       if closed <= @marks[from] < unseen and @marks[from] == @marks[to] {
@@ -108,14 +112,17 @@ type Search {
       }
     }
   }
+  // Each open node leads to all the later ones.
   claim every later in 0..@open.size {
     every position in 0..=later { leads_to(@holds, @landmarks, @open[position], @open[later]) }
   }
+  // The visits divide up the open nodes. Each has its own node, and then those of finished visits.
   claim if @visits.is_empty() { @open.is_empty() } else { @visits[0].position == 0 }
   claim every visit in @visits { visit.low <= visit.position < @open.size }
   claim every later in 0..@visits.size {
     every depth in 0..later { @visits[depth].position < @visits[later].position }
   }
+  // A visit's node leads back to `low`, and the others that it has lead back to its node.
   claim every visit in @visits {
     leads_to(@holds, @landmarks, @open[visit.position], @open[visit.low])
   }
@@ -124,6 +131,7 @@ type Search {
       leads_to(@holds, @landmarks, @open[position], @open[visit.position])
     }
   }
+  // None of the edges that they've followed leads back any further than `low`.
   claim every depth, visit in @visits {
     every position in visit.position + 1..end_of(@visits, depth, @open.size) {
       every to in 0..@marks.size {
@@ -137,6 +145,7 @@ type Search {
         @holds.targets[edge] < @marks.size and visit.low <= @marks[@holds.targets[edge]] < unseen
       }
   }
+  // A node that has been seen stays so.
   claim every method {
     identical(@holds, old @holds)
       and @landmarks == old @landmarks
@@ -164,6 +173,7 @@ fn Search.new(holds: Graph, landmarks: [Int]) -> Search {
   Search { holds, landmarks, marks, count: landmarks.size }
 }
 
+// The node of the latest visit.
 spec fn Search.current(self) -> Int {
   if @visits.last() is some(visit) and @open.get(visit.position) is some(node) { node } else { -1 }
 }
@@ -195,6 +205,7 @@ inline fn Search.enter(edit self, node: Size) {
   claim @marks[node] != unseen
 
   proof leads_to_itself(@holds, @landmarks, node)
+
   // The open nodes all lead to the current one, and so to this.
   prove every earlier in @open { leads_to(@holds, @landmarks, earlier, node) } by {
     leads_by_edge(@holds, @landmarks, @current(), node)

@@ -1,4 +1,8 @@
 // Why merging nodes that are alike changes nothing that a collection does. None of this runs.
+//
+// A path in the original becomes one in the small heap by taking each node's place. A path in the
+// small heap may enter a stand-in at one node and leave it at another, but those two are alike, so
+// the original has a path too. `collects_alike`, at the end, puts the lemmas together.
 import graph { Graph }
 import ./heap { Heap, entry }
 import ./reach {
@@ -381,6 +385,7 @@ proof fn adds_one_node(
   }
 }
 
+// Adding up the survivors by node or by place gives the same total.
 proof fn weighs_alike(
   original: Heap,
   place_of: [u32],
@@ -451,6 +456,8 @@ proof fn weighs_alike(
   }
 }
 
+// After a fair merge, each node reaches the same landmarks, and releasing any frees the same
+// things.
 pub proof fn collects_alike(original: Heap, landmarks: [Int], place_of: [u32], small: Heap) {
   require is_fair_merge(original.holds, landmarks, place_of, small.holds)
   require landmarks.has(entry), place_of[entry] == entry

@@ -37,6 +37,7 @@ type Placer {
   places: Places,
   open: Map<Signature, Open> = Map(),
 }
+  // A node that's shown by itself is the only one in its place.
   claim @places.of_node.size == @original.node_count() and @places.roles.size <= unplaced
   claim every node, place in @places.of_node {
     place == unplaced
@@ -169,6 +170,7 @@ pub fn Places.of(original: Heap, roots: [Int], suspects: [Int], chosen: Outline)
   placer.places
 }
 
+// Whether all that was placed `before` is still as it was.
 spec fn Placer.has_added_to(self, signatures: Signatures, before: Places) -> Bool {
   identical(@signatures, signatures)
     and @places.of_node.size == before.of_node.size

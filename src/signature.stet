@@ -138,6 +138,7 @@ fn spread_holders(holds: Graph, landmarks: [Int], parts: Components) -> Spread {
   spread
 }
 
+// Gives the node's holders to all that it holds. That unsettles no node whose turn has passed.
 inline fn Spread.pass_on(edit self, holds: Graph, landmarks: [Int], parts: Components, node: Int) {
   proved require parts.are_of(holds, landmarks) and @is_sound(holds, landmarks, parts, :holders)
   claim @is_sound(holds, landmarks, parts, :holders)
@@ -181,6 +182,7 @@ fn spread_held(holds: Graph, landmarks: [Int], parts: Components) -> Spread {
   spread
 }
 
+// Gives the node all that its targets hold. That unsettles no node whose turn has passed.
 inline fn Spread.gather(edit self, holds: Graph, landmarks: [Int], parts: Components, node: Int) {
   proved require parts.are_of(holds, landmarks) and @is_sound(holds, landmarks, parts, :held)
   proved require not landmarks.has(node)

@@ -44,6 +44,7 @@ pub fn Small.of(original: Heap, take placed: Places) -> Small {
   Small { heap: small, counts: count_nodes(placed), places: placed }
 }
 
+// Whether `small` joins just the places that the edges of `original` run between.
 pub spec fn has_merged_edges(original: Graph, place_of: [u32], small: Graph) -> Bool {
   place_of.size == original.node_count
     and (every place in place_of { place < small.node_count })

@@ -28,6 +28,7 @@ BadSuspect is Shown {
 
 // Returns each suspect's node, given the id of every node.
 pub fn find(ids: [Number], suspects: [Id]) -> List<Int> {
+  // Each is the one node that has the suspect's id.
   claim if succeeds {
     result.size == suspects.size and every position, suspect in suspects {
       0 <= result[position] < ids.size
