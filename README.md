@@ -58,25 +58,52 @@ nodes and three suspects took 8 seconds and 1.6 GB of memory on four cores.
   hold the same landmarks. Each stand-in is named as private to one landmark, shared or garbage.
 
 Strings, class and property names, values, array indexes, ids and source positions are all erased.
-**What it does reveal** is the shape of those ways, the kinds of their objects and edges, how many
-objects each stand-in has, and exact sizes. So if a suspect is a string, its size gives away roughly
-how long it is.
+**What it does reveal** is the shape of those ways, the kinds of their objects and edges, which of
+V8's own roots a root is, how many objects each stand-in has, and exact sizes. So if a suspect is a
+string, its size gives away roughly how long it is.
 
 ## How sure it is
-**Proved:** in the small heap that's built, each node weighs exactly what the original nodes that
-were assigned to it weigh, each original node counts toward just one, and the totals are equal.
-Reading the sizes and writing them out are only tested.
+The proofs are about any run that finishes. That a valid snapshot is accepted is only tested.
 
-**Checked on every run,** before anything is saved: the small snapshot is read back from its bytes,
-and both versions are collected. Each root has to reach the same suspects, each suspect has to
-survive or not and retain the same bytes, and the total and surviving bytes have to be equal.
-Otherwise it stops without saving. The collector and the reader that this uses are only tested.
+**Proved, from the heap that was read to the small heap that's built** (src/shrink.stet):
+- Every root and every suspect has a node to itself.
+- Each root reaches a suspect in the small heap exactly if it does in the original.
+- Each node weighs exactly what the nodes that it replaces weigh, each original node counts toward
+  just one, and the totals are equal. The list of nodes in the saved text has one row for each, with
+  that weight as its `self_size` (src/writer.stet).
+- Releasing any set of landmarks frees the same suspects and the same number of bytes in both. A
+  stand-in is freed exactly if all that it replaces is.
+
+Which nodes count as roots is only tested. So is finding the ways, and that each single object on
+them is a landmark.
+
+**Proved about privacy,** after the snapshot has been read (src/share.stet, src/main.stet):
+- The small snapshot and the comparison depend only on `--ways`, on which nodes are the suspects,
+  and on the heap's shape: its kinds, sizes and edges, and which of V8's roots each root is. So the
+  original's ids only serve to find the suspects.
+- Nothing else is saved, or printed to standard output, apart from the help. The only file that's
+  written is `--out`, and the comparison is printed only once that has been saved.
+
+That leaves the reader, which works out the shape. It's proved to take each row's kind, size, edge
+count and target from the columns for those. Finding those columns, splitting the file into rows and
+putting the heap together are only tested, as is all that it does with strings. The proofs don't
+cover the messages on standard error.
+
+**Checked on every run,** before anything is saved. If either check fails, it stops without saving.
+- The small snapshot is read back from its bytes, and has to have just the kinds, sizes and edges of
+  the heap that was built. This uses the same reader. Writing the edges isn't proved.
+- Both versions are collected, which gives the figures in the comparison. Each root has to reach the
+  same suspects, each suspect has to survive or not and retain the same bytes, and the total and
+  surviving bytes have to be equal. This collector, and the comparison's wording, are only tested.
 
 **Only tested:**
-- Heaps that differ only in their contents and ids give the very same output, byte for byte.
-- Releasing any set of landmarks frees the same suspects and the same bytes in both versions. That's
-  compared with a slow collector on generated heaps. For the suspects, it's also compared with a
-  separate collector in Python, on a real snapshot from Node 22.
+- The original's strings say which edges are a WeakMap table's and which roots are V8's own, and
+  change nothing else. Snapshots that differ in all their other contents and their ids give the very
+  same output, byte for byte, even if their strings imitate those names.
+- The saved file, read by a plain JSON parser, counts each object once and collects as the original
+  does. That's compared with a slow collector on generated heaps. For the suspects, it's also
+  compared with a separate collector in Python, on a real snapshot from Node 22.
+- The result is small, and no stand-in of several objects reaches 4 GiB.
 - A damaged or truncated snapshot is refused, the original is never replaced, and a crash or a failing
   disk leaves the old output or the whole new one.
 
@@ -84,5 +111,6 @@ The output follows V8's layout, but hasn't been tried in Chrome's DevTools.
 
 ## The code
 src/shrink.stet runs the steps in order: `ways` finds the ways, `outline` picks the landmarks and
-chains, `signature` and `places` decide what's merged, `small` builds the heap, `writer` writes it and
-`comparison` checks it. `reader` is the only step that sees the original's strings.
+chains, `components`, `signature` and `places` decide what's merged, `small` builds the heap, `writer`
+writes it and `comparison` checks it. `reader` is the only step that sees the original's strings, and
+`share` makes all that's sent on. `reach`, `merging` and src/proofs/ are only for the proofs.
