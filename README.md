@@ -79,8 +79,8 @@ them is a landmark.
 
 **Proved about privacy,** after the snapshot has been read (src/share.stet, src/main.stet):
 - The small snapshot and the comparison depend only on `--ways`, on which nodes are the suspects,
-  and on the heap's shape: its kinds, sizes and edges, and which of V8's roots each root is. So the
-  original's ids only serve to find the suspects.
+  and on the heap's shape: its kinds, sizes and edges, and which nodes are which of V8's own roots.
+  So the original's ids only serve to find the suspects.
 - Nothing else is saved, or printed to standard output, apart from the help. The only file that's
   written is `--out`, and the comparison is printed only once that has been saved.
 

@@ -56,8 +56,11 @@ fn load(options: Options) -> Snapshot {
 }
 
 fn run(options: Options) {
-  claim before share.share(private, named, _) {
-    named == options.suspects and last load returned loaded and identical(loaded, private)
+  claim before share.share(private, named, way_limit) {
+    named == options.suspects
+      and way_limit == options.ways
+      and last load returned loaded
+      and identical(loaded, private)
   }
 
   claim before io.save(path, _, _) { path == options.out.path() }

@@ -81,10 +81,15 @@ pub fn read<S: Iterator of List<u8>>(take source: S) -> Snapshot {
       holds: edges.holds,
       edge_kinds: edges.kinds,
       weak_edges: edges.weak,
-      engine_roots: meanings.engine_roots,
+      engine_roots: in_node_order(meanings.engine_roots),
     },
     ids: nodes.ids,
   }
+}
+
+// They're found in the order of their names, which the heap mustn't remember.
+fn in_node_order(engine_roots: Map<Int, EngineRoot>) -> Map<Int, EngineRoot> {
+  Map.of(engine_roots.entry_list().sorted_by(root => root.key), root => (root.key, root.value))
 }
 
 // Passes over members such as allocation traces, up to the value of one that we need.

@@ -67,7 +67,7 @@ test "strings name the engine's roots and a table's edges, and change nothing el
   drawn = if each(false, true) { with_many_pairs(Sketch.random(seed)) } else { Sketch.random(seed) }
   meant = disguise.Meanings.random(drawn, seed)
   var found = parse(private_snapshot(drawn, secret, meant)), expected = drawn.heap()
-  expect found.heap.engine_roots == meant.engine_roots
+  expect found.heap.engine_roots.entry_list() == meant.engine_roots.entry_list()
   expect found.ids == List.filled_by(drawn.kinds.size, node => private_id(node, secret))
 
   found.heap.weak_edges.sort_by(edge => (edge.from, edge.to))
