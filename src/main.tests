@@ -200,6 +200,14 @@ test "a run that's refused says why, and changes no file" with scenarios {
   })
 }
 
+// As in `cat in | leakshare - @7012 -o in`.
+test "an original that comes through a pipe isn't replaced" with scenarios {
+  with_tool(() => {
+    expect run_command("- @7012 -o in", input: leak()).exit_code == 2
+    expect read_file("in") == leak()
+  })
+}
+
 test "whatever fails, the output is the old file or the whole new one" with scenarios {
   with_tool(() => check_all_or_nothing("in @7012 -o out"))
 }
