@@ -28,9 +28,6 @@ cmp small piped
 expect_exit 0 "$PROGRAM" --help
 expect_exit 1 "$PROGRAM" in @4 -o small
 expect_exit 2 "$PROGRAM" missing @3 -o small
-expect_exit 2 "$PROGRAM" in @3 -o link
-expect_exit 2 "$PROGRAM" - @3 -o in < in
-cmp in original
 
 # A snapshot may come through a pipe, as from zcat.
 cat in | "$PROGRAM" - @3 -o piped > /dev/null
@@ -39,3 +36,17 @@ mkfifo fifo
 timeout 20 sh -c 'cat in > fifo' &
 expect_exit 0 "$PROGRAM" fifo @3 -o from_fifo
 cmp small from_fifo
+
+# However the original arrives and whatever --out calls it, it's left as it was.
+ln in hard_link
+gzip -c in > packed
+cp packed original_packed
+for out in in ./in link hard_link; do
+  for command in '"$0" in' '"$0" link' '"$0" - < in' '"$0" - <> in' '"$0" /dev/stdin < in' \
+    'cat in | "$0" -' 'cat in | "$0" /dev/stdin' 'timeout 20 sh -c "cat in > fifo" & "$0" fifo'; do
+    expect_exit 2 sh -c "$command @3 -o $out" "$PROGRAM"
+    cmp "$out" original
+  done
+done
+expect_exit 2 sh -c 'gzip -dc packed | "$0" - @3 -o packed' "$PROGRAM"
+cmp packed original_packed
