@@ -32,6 +32,8 @@
   for it in our words. No other node's name matters.
 - A stand-in is split before it reaches 4 GiB, since viewers keep sizes in 32 bits.
 - New ids count up from 1, so one may equal an original id by chance.
+- A pipe doesn't say what file it's fed from. So if the snapshot comes through one, `--out` has to be
+  new, empty, or a small snapshot that this command saved, which rule 6 then doesn't protect.
 - A suspect that's missing, named twice, or whose id belongs to two objects is refused.
 - The members `snapshot`, `nodes`, `edges` and `strings` have to come in that order, as V8 writes
   them. Other members are skipped, and only their strings and brackets are checked.

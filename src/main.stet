@@ -5,6 +5,7 @@ import ./reader { Snapshot }
 import ./share
 import ./suspects
 import ./ways { WayLimit }
+import ./writer
 
 // All that's saved or printed is what `share` made, and it's saved whole or not at all.
 claim before io.save(_, contents, _) {
@@ -45,13 +46,35 @@ table Exit   | code: u8 {
 
 data Failure { exit: Exit, message: LogLine }
 
-fn load(options: Options) -> Snapshot {
-  opened = if options.snapshot.path() is some(path) { io.open(path) } else { io.open_stdin() }
-  file = take opened else return reader.read(io.stdin())
-  if io.stat(options.out.path()) is some(out) and out.is_same_file(file.stat()) {
-    fail Failure { exit: :cant_start, message: "--out would replace the original" }
+fn is_small_snapshot(path: Path) -> Bool {
+  opening = writer.opening()
+  io.open(path).read_exact(0, opening.size) is some(start) and start == opening.bytes
+}
+
+// Fails if saving to `out` could lose the original. A pipe doesn't say what file it's fed from, so
+// then `out` can't be a file with anything in it but an earlier output.
+fn protect_original(source: io.Stat?, out: Path) {
+  replaced = io.stat(out) else return
+  if source is some(original) {
+    if replaced.is_same_file(original) {
+      fail Failure { exit: :cant_start, message: "--out would replace the original" }
+    }
+
+    if original.kind == :file { return }
   }
 
+  if replaced.kind == :file and replaced.size > 0 and not is_small_snapshot(out) {
+    fail Failure {
+      exit: :cant_start,
+      message: "--out could be the original that's piped in, so remove it or choose another name",
+    }
+  }
+}
+
+fn load(options: Options) -> Snapshot {
+  opened = if options.snapshot.path() is some(path) { io.open(path) } else { io.open_stdin() }
+  protect_original(if opened is some(source) { source.stat() } else { none }, options.out.path())
+  file = take opened else return reader.read(io.stdin())
   reader.read(file.into_reader())
 }
 

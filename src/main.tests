@@ -1,8 +1,9 @@
 // These tests run the real main on a simulated machine.
 import json
-import server/scenarios { CommandResult, check_all_or_nothing, read_file, run_command }
+import server/scenarios { CommandResult, check_all_or_nothing, read_file, run_command, write_file }
 import ./disguise { Meanings, private_id, private_snapshot }
 import ./heap { EdgeKind, Kind }
+import ./scanner { Chunks }
 import ./sketch { Link, Sketch, chain }
 
 // Root 1 holds suspect 12 by a chain, and root 15 holds it directly. Suspect 12 owns 13 and 14.
@@ -12,9 +13,14 @@ fn leak() -> Text {
   private_snapshot(Sketch.of(18, edges, weak: [(16, 17)]), 0)
 }
 
+// What an earlier run saved, for another suspect.
+fn earlier() -> Text {
+  share.share(reader.read(Chunks(leak())), [suspects.Id { number: 7003 }], 1).snapshot
+}
+
 fn with_tool(scene: fn()) {
-  original = leak()
-  scenarios.run(main, autostart: false, files: [("in", original), ("out", "earlier")], scene)
+  (original, saved) = (leak(), earlier())
+  scenarios.run(main, autostart: false, files: [("in", original), ("out", saved)], scene)
 }
 
 fn failure(exit_code: Int, message: Str) -> CommandResult {
@@ -196,7 +202,7 @@ test "a run that's refused says why, and changes no file" with scenarios {
       expect run_command(arguments).exit_code == 2
     }
 
-    expect read_file("in") == leak() and read_file("out") == "earlier"
+    expect read_file("in") == leak() and read_file("out") == earlier()
   })
 }
 
@@ -205,6 +211,23 @@ test "an original that comes through a pipe isn't replaced" with scenarios {
   with_tool(() => {
     expect run_command("- @7012 -o in", input: leak()).exit_code == 2
     expect read_file("in") == leak()
+  })
+}
+
+test "--out can be new, empty or an earlier output, or any other file if there's no pipe"
+    with scenarios {
+  with_tool(() => {
+    write_file("empty", "")
+    write_file("notes", "Ann Lee")
+    expect run_command("- @7012 -o notes", input: leak()) == failure(
+      2,
+      "--out could be the original that's piped in, so remove it or choose another name",
+    )
+    expect run_command("in @7012 -o notes").exit_code == 0
+    for out in ["new", "empty", "out"] {
+      expect run_command("- @7012 -o {out}", input: leak()).exit_code == 0
+      expect read_file("./{out}") == read_file("notes")
+    }
   })
 }
 

@@ -8,11 +8,13 @@ const node_fields: List<Text> = [
   "type", "name", "id", "self_size", "edge_count", "trace_node_id", "detachedness",
 ]
 
-fn header(node_count: Size, edge_count: Size) -> Text {
+// The text that every small snapshot begins with. V8's own begin differently, since V8 breaks no
+// lines here.
+pub fn opening() -> Text {
   kinds = json.encode(Kind.all.map(kind => "{kind.v8_name}"))
   edge_kinds = json.encode(EdgeKind.all.map(kind => "{kind.name}"))
   """
-    \{"meta":\{"node_fields":{json.encode(node_fields)},
+    \{"snapshot":\{"meta":\{"node_fields":{json.encode(node_fields)},
     "node_types":[{kinds},"string","number","number","number","number","number"],
     "edge_fields":["type","name_or_index","to_node"],
     "edge_types":[{edge_kinds},"string_or_number","node"],
@@ -20,6 +22,12 @@ fn header(node_count: Size, edge_count: Size) -> Text {
     "trace_node_fields":["id","function_info_index","count","size","children"],
     "sample_fields":["timestamp_us","last_assigned_id"],
     "location_fields":["object_index","script_id","line","column"]},
+    """
+}
+
+fn header(node_count: Size, edge_count: Size) -> Text {
+  """
+    {opening()}
     "node_count":{node_count},"edge_count":{edge_count},"trace_function_count":0}
     """
 }
@@ -91,7 +99,7 @@ pub fn write(shrunk: Small) -> Text {
 
   Tables { nodes, edges, strings } = Tables.of(shrunk)
   """
-    \{"snapshot":{header(nodes.size, edges.size)},
+    {header(nodes.size, edges.size)},
     "nodes":[{nodes.join("\n,")}],
     "edges":[{edges.join("\n,")}],
     "trace_function_infos":[],
