@@ -32,6 +32,14 @@ test "the size of the result doesn't grow with a chain or a subtree" {
   expect shrunk.small.heap.node_count() == 11
 }
 
+// As in an LRU cache. The ways from its two ends run in opposite directions between the suspects.
+test "a list that's linked both ways is collapsed between two suspects" {
+  count = each(100, 1000)
+  edges = chain(0, count) + chain(1, count).map(((from, to)) => (to, from)) + [(0, count)]
+  shrunk = shrink(Sketch.of(count + 1, edges).heap(), [count / 4, 3 * count / 4], 4)
+  expect shrunk.small.heap.node_count() < 40
+}
+
 // The proofs cover releasing any landmark. This shows that the ways have no other single objects.
 test "each step of a way is a landmark or a chain" (seed: u64) {
   drawn = Sketch.random(seed)
