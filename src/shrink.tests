@@ -1,8 +1,6 @@
 import ./sketch { Sketch, chain }
 
-test "any heap passes the comparison, and its ways can be followed in the small one" (seed: u64) {
-  drawn = Sketch.random(seed)
-  shrunk = shrink(drawn.heap(), drawn.random_suspects(seed), each(1, 4))
+fn expect_ways_can_be_followed(shrunk: Shrunk) {
   written = Sketch.from_heap(reader.read(Chunks(shrunk.snapshot)).heap)
   for number, to_suspect in shrunk.ways {
     for way in to_suspect {
@@ -10,6 +8,11 @@ test "any heap passes the comparison, and its ways can be followed in the small 
       for step in 1..way.size { expect written.holds(way[step - 1], way[step]) }
     }
   }
+}
+
+test "any heap passes the comparison, and its ways can be followed in the small one" (seed: u64) {
+  drawn = Sketch.random(seed)
+  expect_ways_can_be_followed(shrink(drawn.heap(), drawn.random_suspects(seed), each(1, 4)))
 }
 
 test "every choice of ten edges among four nodes passes the comparison" {
@@ -38,6 +41,17 @@ test "a list that's linked both ways is collapsed between two suspects" {
   edges = chain(0, count) + chain(1, count).map(((from, to)) => (to, from)) + [(0, count)]
   shrunk = shrink(Sketch.of(count + 1, edges).heap(), [count / 4, 3 * count / 4], 4)
   expect shrunk.small.heap.node_count() < 40
+}
+
+// The suspects are 500 cells apart, so showing a stretch between them would pass these limits.
+test "the result is small, however the ways through a long structure cross" (seed: u64) {
+  drawn = Sketch.random_row(seed, 2000)
+  quarter = drawn.sizes.size / 4
+  suspects = [1, 2, 3].map(part => part * quarter + Int((seed >> (8 * part)) % 3))
+  shrunk = shrink(drawn.heap(), suspects, 4)
+  expect shrunk.small.heap.node_count() < 250
+  expect shrunk.ways.all(to_suspect => to_suspect.all(way => way.size < 125))
+  expect_ways_can_be_followed(shrunk)
 }
 
 // The proofs cover releasing any landmark. This shows that the ways have no other single objects.

@@ -43,6 +43,25 @@ pub fn Sketch.random(seed: u64) -> Sketch {
   Sketch { kinds, sizes: List.filled_by(count, _ => Size(rng.below(1000))), links }
 }
 
+// A row of cells that are all alike, with a root at each end. A cell has up to three nodes, which
+// are linked at random to each other and to those of the cells on either side. So it may be a list
+// that's linked both ways, a ladder or a braid.
+pub fn Sketch.random_row(seed: u64, cell_count: Size) -> Sketch {
+  var rng = random.new(seed)
+  width = 1 + rng.below(3)
+  last = width * cell_count
+  var edges: List<(Int, Int)> = [(0, 1), (0, last)]
+  for _ in 0..width * (2 + rng.below(3)) {
+    from = 1 + rng.below(width)
+    to = 1 + rng.below(3 * width) - width
+    for shift in 0..last by width {
+      if 1 <= to + shift <= last { edges.push((from + shift, to + shift)) }
+    }
+  }
+
+  Sketch.of(Size(last + 1), edges)
+}
+
 // One to three different nodes.
 pub fn Sketch.random_suspects(self, seed: u64) -> List<Int> {
   var rng = random.new(~seed), suspects = List<Int>()
