@@ -28,6 +28,8 @@
 - The first way to a suspect is a shortest one. The others are detours around it, and those that
   rejoin it nearest to the suspect come first.
 - A stretch of a way with no forks is collapsed if it has 8 objects or more. Three stay at each end.
+- Where a way parts from earlier ones or meets them, only the first three and the last three places
+  count as forks. Ways that run together between those share a chain, which counts all their objects.
 - A synthetic root whose name is exactly that of one of V8's own, such as `(Stack roots)`, is named
   for it in our words. No other node's name matters.
 - A stand-in is split before it reaches 4 GiB, since viewers keep sizes in 32 bits.

@@ -134,9 +134,14 @@ fn places_of(made: Small, nodes: [Int]) -> List<Int> {
   nodes.map(node => Int(made.places.of_node[node]))
 }
 
-// A run of nodes that share a place gives it just once.
+// A way may stay in a stand-in or come back to it, but between two single objects it's given once.
 fn steps_of(made: Small, way: Way) -> Way {
-  var steps = places_of(made, way)
-  steps.dedup()
+  var steps: Way = [], after_single = 0
+  for place in places_of(made, way) {
+    if steps[after_single..].find(place) is some(at) { steps.truncate(after_single + at) }
+    steps.push(place)
+    if made.places.roles[place] is :single(_, _) { after_single = steps.size }
+  }
+
   steps
 }

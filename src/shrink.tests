@@ -43,14 +43,14 @@ test "a list that's linked both ways is collapsed between two suspects" {
   expect shrunk.small.heap.node_count() < 40
 }
 
-// The suspects are 500 cells apart, so showing a stretch between them would pass these limits.
+// The suspects are 2,000 cells apart, so showing a stretch between them would exceed these limits.
 test "the result is small, however the ways through a long structure cross" (seed: u64) {
-  drawn = Sketch.random_row(seed, 2000)
+  drawn = Sketch.random_row(seed, 8000)
   quarter = drawn.sizes.size / 4
   suspects = [1, 2, 3].map(part => part * quarter + Int((seed >> (8 * part)) % 3))
   shrunk = shrink(drawn.heap(), suspects, 4)
-  expect shrunk.small.heap.node_count() < 250
-  expect shrunk.ways.all(to_suspect => to_suspect.all(way => way.size < 125))
+  expect shrunk.small.heap.node_count() < 1000
+  expect shrunk.ways.all(to_suspect => to_suspect.all(way => way.size < 500))
   expect_ways_can_be_followed(shrunk)
 }
 
