@@ -50,6 +50,14 @@ test "a WeakMap's value goes when its key does" {
   expect parse(sample.replace("WeakMap", "Map")).heap.survivors(released: 4)[5]
 }
 
+// Node 22 wrote these two for values that were strings of about 1,000 characters.
+test "a WeakMap's value goes when its key does, even if their names were too long for V8" {
+  name = each("3 / part of key (%s @%u) -> value (%s @%u) pair in WeakMap (table @%u)", "%d / %s")
+  whole = "1 / part of key (A @9) -> value (B @11) pair in WeakMap (table @7)"
+  found = parse(sample.replace(whole, name)).heap
+  expect found.survivors()[5] and not found.survivors(released: 4)[5]
+}
+
 // Sketches have few weak and internal edges, which are the ones that a string can affect.
 fn with_many_pairs(take drawn: Sketch) -> Sketch {
   var changed = drawn
