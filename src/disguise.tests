@@ -37,6 +37,12 @@ fn pair_name(key: Str, table_id: Int) -> Text {
   "1 / part of key ({key} @9) -> value ({key} @11) pair in WeakMap (table @{table_id})"
 }
 
+// What V8 writes in place of such a name if it's too long, on the table's edge and on the key's.
+fn lost_pair_name(edit rng: Rng) -> Text {
+  if rng.below(2) == 0 { return "%d / %s" }
+  "{rng.below(1000)} / part of key (%s @%u) -> value (%s @%u) pair in WeakMap (table @%u)"
+}
+
 // A string that means nothing wherever it's used by the node with this id, though it may come
 // close.
 fn decoy(edit rng: Rng, id: Int) -> Text {
@@ -57,6 +63,8 @@ fn decoy(edit rng: Rng, id: Int) -> Text {
     pair_name(name, id).replace("(table @", "(table @-"),
     pair_name(name, id).replace("(table @", "(table @{"9".repeat(20)}"),
     "{name} (table @{id})",
+    pair_name(lost_pair_name(edit rng), other_id),
+    "{name} %d / %s",
     "suspect 1 ({name})",
     "{name}\"],\"nodes\":[é\n\\",
   ]
@@ -70,8 +78,12 @@ fn node_name(edit rng: Rng, kind: Kind, id: Int) -> Text {
   if rng.below(4) == 0 { pair_name(payee(edit rng), id) } else { decoy(edit rng, id) }
 }
 
-fn edge_name(edit rng: Rng, link: Link, id: Int) -> Text {
-  // Only an internal edge can be a table's.
+fn edge_name(edit rng: Rng, link: Link, from_kind: Kind, id: Int) -> Text {
+  // Only an internal edge can be a table's, and a table is a backing store.
+  if (link.kind != :internal or from_kind != :array) and rng.below(4) == 0 {
+    return lost_pair_name(edit rng)
+  }
+
   if link.kind != :internal and rng.below(2) == 0 { return pair_name(payee(edit rng), id) }
   if rng.below(4) == 0 { any_root(edit rng).v8_name } else { decoy(edit rng, id) }
 }
@@ -103,13 +115,14 @@ pub fn private_snapshot(drawn: Sketch, secret: u64, meant: Meanings = Meanings {
     nodes.extend([links.size, rng.below(1 << 30), rng.below(3)])
     for link in links {
       if meant.table_links.has(link) {
-        pair = strings.position_of(pair_name(decoy(edit rng, id), id))
-        edges.extend([Int(EdgeKind.internal), pair, 7 * link.to])
+        is_lost = kind == :array and rng.below(2) == 0
+        pair = if is_lost { lost_pair_name(edit rng) } else { pair_name(decoy(edit rng, id), id) }
+        edges.extend([Int(EdgeKind.internal), strings.position_of(pair), 7 * link.to])
         continue
       }
 
       // An index may be as large as a customer's number, or happen to be a string's position.
-      position = strings.position_of(edge_name(edit rng, link, id))
+      position = strings.position_of(edge_name(edit rng, link, kind, id))
       is_large = link.kind is :element | :hidden and rng.below(2) == 0
       edges.extend([
         Int(link.kind),

@@ -1,0 +1,52 @@
+#!/usr/bin/env python3
+"""Has Node write WeakMap pairs with names of many lengths. Each key has to retain its value."""
+import json
+import os
+import re
+import shutil
+import subprocess
+import sys
+
+WEIGHT = 100_000
+
+# V8 names a pair's edges after its key and its value, and a function is named for its name. Each
+# value holds at least WEIGHT bytes, and nothing but the pair keeps it.
+SERVICE = """
+const named = (name, weight) => {
+  const made = new Function(`return function ${name}() {}`)();
+  return Object.assign(made, { rows: new Array(weight / 4).fill(0) });
+};
+globalThis.notes = new WeakMap();
+globalThis.keys = [];
+for (const length of [1, 500, ...Array.from({ length: 100 }, (_, i) => 925 + i), 5000]) {
+  for (const [key, value] of [['k'.repeat(length), 'v'], ['k', 'v'.repeat(length)], ['k', 'é'.repeat(length)]]) {
+    keys.push(named('Key_' + key, 0));
+    notes.set(keys.at(-1), named(value, WEIGHT));
+  }
+}
+setImmediate(() => require('v8').writeHeapSnapshot('private.heapsnapshot'));
+"""
+
+if not shutil.which("node"):
+    with open(os.environ["SKIP_FILE"], "w") as file:
+        file.write("needs node, to write a real snapshot")
+    sys.exit()
+
+subprocess.run(["node", "-e", SERVICE.replace("WEIGHT", str(WEIGHT))], check=True)
+with open("private.heapsnapshot") as file:
+    data = json.load(file)
+meta = data["snapshot"]["meta"]
+fields = meta["node_fields"]
+column = lambda name: data["nodes"][fields.index(name)::len(fields)]
+keys = [
+    f"@{node_id}"
+    for kind, name, node_id in zip(column("type"), column("name"), column("id"))
+    if meta["node_types"][0][kind] == "closure" and data["strings"][name].startswith("Key_")
+]
+
+command = [os.environ["PROGRAM"], "private.heapsnapshot", *keys, "-o", "small", "--ways", "1"]
+report = subprocess.run(command, check=True, capture_output=True, text=True).stdout
+retained = [int(size.replace(",", "")) for size in re.findall(r"it retains +(\S+)", report)]
+assert len(retained) == 3 * 103, len(retained)
+too_light = [size for size in retained if size < WEIGHT]
+assert not too_light, f"{len(too_light)} keys don't retain their values"
