@@ -24,6 +24,8 @@
 
 ## Other rules
 - A collection starts at the entry, and follows every edge but weak ones.
+- A WeakMap's table is known by its id in the edge's name. If the name was too long and V8 left the
+  id out, the table is whichever holder is a backing store.
 - Weak edges are kept only if they lead to a suspect.
 - The first way to a suspect is a shortest one. The others are detours around it, and those that
   rejoin it nearest to the suspect come first.

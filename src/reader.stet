@@ -45,10 +45,13 @@ type Edges {
   last_name: Int = 0,
 }
 
+// What the name of a WeakMap pair's edges says about the map's table.
+type Table = with_id(Int) | unnamed
+
 // What the strings say about the heap's structure.
 type Meanings {
   engine_roots: Map<Int, EngineRoot> = Map(),
-  weak_map_tables: Map<Int, Int> = Map(),  // from the name of a pair's edges to its table's id
+  weak_map_tables: Map<Int, Table> = Map(),  // by the name of a pair's edges
 }
 
 pub fn read<S: Iterator of List<u8>>(take source: S) -> Snapshot {
@@ -73,7 +76,7 @@ pub fn read<S: Iterator of List<u8>>(take source: S) -> Snapshot {
 
   input.finish()
 
-  edges.weaken_weak_maps(meanings.weak_map_tables, nodes.ids)
+  edges.weaken_weak_maps(meanings.weak_map_tables, nodes)
   Snapshot {
     heap: Heap {
       kinds: nodes.kinds,
@@ -243,7 +246,7 @@ fn read_strings<S: Iterator of List<u8>>(
   var meanings = Meanings {}, text = List<u8>(), index = 0
   input.list(item => {
     item.string(edit text)
-    if weak_map_table(text) is some(table_id) { meanings.weak_map_tables[index] = table_id }
+    if weak_map_table(text) is some(found) { meanings.weak_map_tables[index] = found }
     if synthetic_by_name.get(index) is some(named)
         and EngineRoot.all.first_where(root => root.v8_name.bytes == text) is some(root) {
       for node in named { meanings.engine_roots[node] = root }
@@ -257,21 +260,35 @@ fn read_strings<S: Iterator of List<u8>>(
 }
 
 // V8 gives a WeakMap's value an edge from its key and one from the map's table. Both have a name
-// that ends with the table's id.
-fn weak_map_table(name: [u8]) -> Int? {
+// that ends with the table's id. But the name quotes the key and the value, and if that makes it
+// too long, V8 writes one of its two formats without filling it in.
+fn weak_map_table(name: [u8]) -> Table? {
+  if name == "%d / %s" or name.ends_with(" pair in WeakMap (table @%u)") { return :unnamed }
   (before, id) = (try name.strip_suffix(")")).cut_last('@')
-  if before.ends_with(" pair in WeakMap (table ") { (try id).parse_digits(10) } else { none }
+  if not before.ends_with(" pair in WeakMap (table ") { return none }
+  :with_id(try (try id).parse_digits(10))
+}
+
+// Whether a node that has one of a pair's edges is the table, and not the key.
+fn Nodes.is_table(self, node: Int, named: Table) -> Bool {
+  match named {
+    :with_id(id) => @ids[node] == id
+    :unnamed => @kinds[node] == :array  // A key is never a backing store.
+  }
 }
 
 // A table doesn't keep a value whose key is gone, so its edges to its values count as weak.
-fn Edges.weaken_weak_maps(edit self, tables: Map<Int, Int>, ids: [Number]) {
+fn Edges.weaken_weak_maps(edit self, tables: Map<Int, Table>, nodes: Nodes) {
   if tables.is_empty() { return }
   pair_names = BitSet.of(tables.keys().map(name => Size(name)))
   var kinds = List<EdgeKind>()
   @holds = @holds.filter_edges((from, edge) => {
     name = Int(@names[edge.index])
     kind = @kinds[edge.index]
-    is_weak = kind == :internal and pair_names.has(name) and tables.get(name) == ids[from]
+    is_weak = kind == :internal
+      and pair_names.has(name)
+      and tables.get(name) is some(named)
+      and nodes.is_table(from, named)
     if is_weak {
       @weak.push(WeakEdge { from: u32(from), to: u32(edge.target) })
     } else {
