@@ -8,7 +8,14 @@
 - **What's a root?** The snapshot's first node (the entry), whatever it holds directly, and each
   synthetic node that a synthetic root holds, such as V8's list of stack roots.
 - **Does a WeakMap keep its values?** A collector needs both the map and the key, which a graph
-  can't say. As in Chrome's DevTools, the key keeps the value and the map's table doesn't.
+  can't say. As in Chrome's DevTools, the key keeps the value and the map's table doesn't. So
+  the owner of a WeakMap with an 8 MB value is said to retain 360 bytes, though releasing it frees the
+  8 MB, and no way shows the map. Keeping both conditions would need more than this format can say.
+- **May sizes be shared?** The spec asks for exact bytes and for no field values, but the size of a
+  string or an array gives away about what its length is. Sizes are exact.
+- **Exact or small, for many suspects?** Rule 4 takes a stand-in for each combination of landmarks
+  that share objects, so 20 overlapping caches give 43 MB. It stays exact, and nothing warns of the
+  size or limits `--ways`. The alternative is to be exact only about releasing one at a time.
 - **How does the owner find the object that a maintainer points at?** Suspects are numbered in the
   order given, and a way can be followed back from one in a viewer. There's no file that maps new
   ids to old ones, since it would be an output that holds original addresses.
@@ -19,7 +26,8 @@
 3. None of my strings, field values or addresses get into the small snapshot or the comparison.
 4. No way to a suspect is lost or invented: letting go of any suspects, or of objects shown on their
    ways, frees the same suspects and the same number of bytes in both snapshots.
-5. A damaged snapshot is refused, and never turned into a plausible small one.
+5. A snapshot that's cut short or inconsistent is refused, and never turned into a plausible small
+   one. The format has no checksum, so other damage can't be noticed.
 6. My original is never changed, and I never get half of a small snapshot.
 
 ## Other rules

@@ -7,7 +7,10 @@ format, and prints a comparison of the two that you can send along with it.
     leakshare SNAPSHOT SUSPECT... --out FILE [--ways N]
 
 A suspect is an object's id as a viewer shows it, such as `@1234`. SNAPSHOT can be `-` for standard
-input. To build it, and try it on a leak that Node makes:
+input. If it comes through a pipe, FILE has to be new, empty or an earlier output, so that it can't be
+the original.
+
+To build it, and try it on a leak that Node makes:
 
     stet build -o tmp/leakshare
     suspect=$(node examples/leak.js)
@@ -60,7 +63,16 @@ nodes and three suspects took 8 seconds and 1.6 GB of memory on four cores.
 Strings, class and property names, values, array indexes, ids and source positions are all erased.
 **What it does reveal** is the shape of those ways, the kinds of their objects and edges, which of
 V8's own roots a root is, how many objects each stand-in has, and exact sizes. So if a suspect is a
-string, its size gives away roughly how long it is.
+string or an array, its size gives away roughly how long it is.
+
+## Limits
+- **A WeakMap's value counts as kept by its key alone.** So a suspect that owns a WeakMap isn't
+  credited with its values, though releasing it would free them.
+- **A viewer's retained sizes are only right for landmarks.** Other roots share their stand-ins.
+- **It's meant for a few suspects and ways.** Suspects that share objects need a stand-in for each
+  combination of them: 10 caches of the same 300,000 records gave 130 KB, but 20 gave 43 MB. Memory
+  grows with the square of the ways that are found: 10,000 took 140 MB, and 100,000 took 7 GB.
+- **Damage that leaves a consistent snapshot isn't noticed,** such as a changed digit in a size.
 
 ## How sure it is
 The proofs are about any run that finishes. That a valid snapshot is accepted is only tested.
@@ -79,8 +91,8 @@ them is a landmark.
 
 **Proved about privacy,** after the snapshot has been read (src/share.stet, src/main.stet):
 - The small snapshot and the comparison depend only on `--ways`, on which nodes are the suspects,
-  and on the heap's shape: its kinds, sizes and edges, and which nodes are which of V8's own roots.
-  So the original's ids only serve to find the suspects.
+  and on the heap's shape: its kinds, sizes and edges, their order in the file, and which nodes are
+  which of V8's own roots. So the original's ids only serve to find the suspects.
 - Nothing else is saved, or printed to standard output, apart from the help. The only file that's
   written is `--out`, and the comparison is printed only once that has been saved.
 
@@ -103,9 +115,11 @@ cover the messages on standard error.
 - The saved file, read by a plain JSON parser, counts each object once and collects as the original
   does. That's compared with a slow collector on generated heaps. For the suspects, it's also
   compared with a separate collector in Python, on a real snapshot from Node 22.
-- The result is small, and no stand-in of several objects reaches 4 GiB.
-- A damaged or truncated snapshot is refused, the original is never replaced, and a crash or a failing
-  disk leaves the old output or the whole new one.
+- A WeakMap's key retains its value, in real snapshots from Node 22, however long their names are.
+- The result stays small however long the ways are and however they cross, and no stand-in of several
+  objects reaches 4 GiB.
+- A truncated or inconsistent snapshot is refused, the original is never replaced, and a crash or a
+  failing disk leaves the old output or the whole new one.
 
 The output follows V8's layout, but hasn't been tried in Chrome's DevTools.
 
