@@ -13,7 +13,9 @@ pub const max_number = (1 << 53) - 1
 pub type Number = Int where 0 <= it <= max_number
 
 const blank = ascii_set(" \t\r\n")
-const string_stops = ascii_set("\"\\")
+const string_stops = ascii_set_where(byte => byte < ' ' or byte is '"' | '\\')
+const escape_letters = ascii_set(`"\/bfnrtu`)
+const hex_digits = ascii_set("0123456789abcdefABCDEF")
 
 // A source of chunks for bytes that are already in memory.
 pub type Chunks { rest: [u8], chunk_size: Size }
@@ -83,10 +85,12 @@ pub fn Scanner.finish<S: Iterator of List<u8>>(edit self) {
 // Reads an item of a list. The input can't end with it, since its last digits might be missing.
 fn Scanner.number<S: Iterator of List<u8>>(edit self) -> Number {
   if @peek_token() is not some('0'..='9') { fail @malformed("a whole number") }
-  var number: Number = 0
+  var number: Number = 0, is_first_digit = true
   loop {
     byte = @peek() else fail @malformed("the rest of a list")
     if not byte.is_digit() { return number }
+    if number == 0 and not is_first_digit { fail @malformed("a number with no leading zero") }
+    is_first_digit = false
     number = Number.of(number * 10 + Int(byte - '0')) else fail @malformed("a number below 2^53")
     @at += 1
   }
@@ -104,14 +108,33 @@ pub fn Scanner.string<S: Iterator of List<u8>>(edit self, edit text: List<u8>) {
     if @at == @chunk.size { continue }
 
     stop = @chunk[@at]
+    if stop < ' ' { fail @malformed("a string with no control characters") }
     @at += 1
-    if stop == '"' { return }
-    escaped = @peek() else break
-    text.extend([stop, escaped])
-    @at += 1
+    if stop == '"' {
+      if text.utf8() is none { fail @malformed("a string in UTF-8") }
+      return
+    }
+
+    text.push(stop)
+    if @escaped(escape_letters, edit text) == 'u' {
+      for _ in 0..4 { _ = @escaped(hex_digits, edit text) }
+    }
   }
 
   fail @malformed("the end of a string")
+}
+
+// Adds the next byte of an escape to `text`, and returns it.
+fn Scanner.escaped<S: Iterator of List<u8>>(
+  edit self,
+  allowed: AsciiSet,
+  edit text: List<u8>,
+) -> u8 {
+  byte = @peek() else fail @malformed("the end of a string")
+  if not allowed.has(byte) { fail @malformed("a valid escape") }
+  text.push(byte)
+  @at += 1
+  byte
 }
 
 // Reads a list, and calls `read_item` to read each item.
@@ -159,7 +182,8 @@ fn read_plain_numbers(bytes: [u8], start: Size, edit numbers: List<Number>) -> S
     }
 
     comma = at + length + Int(bytes[at + length] == '\n')
-    if length == 0 or bytes[comma] != ',' { break }
+    has_leading_zero = bytes[at] == '0' and length > 1
+    if length == 0 or has_leading_zero or bytes[comma] != ',' { break }
     numbers.push(Number.of(number) else panic("15 digits are below 2^53"))
     at = comma + 1
   }

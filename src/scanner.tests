@@ -11,7 +11,7 @@ fn numbers_in(text: Str, chunk_size: Size) -> List<Int> {
   numbers
 }
 
-fn string_in(text: Str, chunk_size: Size) -> List<u8> {
+fn string_in(text: [u8], chunk_size: Size) -> List<u8> {
   var input = over(Chunks(text, chunk_size)), found = List<u8>()
   input.string(edit found)
   input.finish()
@@ -42,10 +42,40 @@ test "a list has to hold whole numbers that a viewer can read" {
   ) fails Malformed { .. }
 }
 
+test "a number in a list has no leading zero, on the fast path or off it" {
+  (size, rest) = (each(1, 3, 100), ",1".repeat(10))
+  expect numbers_in("[0,50,0\n{rest}]", size).first_items(3) == [0, 50, 0]
+  expect numbers_in("[1,{each("05", "00", "007")}{each("", rest)}]", size) fails Malformed {
+    offset: 4,
+    ..,
+  }
+}
+
 test "a string ends at the first quote that isn't escaped" {
   size = each(1..8)
   expect string_in(`"a\"é\\"`, size) == `a\"é\\`.bytes
   expect string_in(each(`"a`, `"a\`, `"a\"`, "a"), size) fails Malformed { .. }
+}
+
+test "a string may have any of JSON's escapes, even for half of a surrogate pair" {
+  text = each(`\"\\\/\b\f\n\r\t`, `\u0000\u00e9\uABCDE`, `\ud800`, "\u{7f}😀")
+  expect string_in("\"{text}\"", each(1..8)) == text.bytes
+}
+
+test "a string with a control character, a bad escape or bad UTF-8 is refused" {
+  size = each(1, 3, 100)
+  for byte in 0..32 {
+    expect string_in(concat([`"a`, [u8(byte)], `b"`]), size) fails Malformed { offset: 2, .. }
+  }
+
+  for escape in [`\q`, `\U0041`, `\x41`, `\u`, `\u004`, `\u00g1`, `\u+041`, `\é`, "\\\n"] {
+    expect string_in("\"{escape}\"", size) fails Malformed { .. }
+  }
+
+  not_utf8: List<List<u8>> = [[0xff], [0x80], [0xc3], [0xc0, 0x80], [0xed, 0xa0, 0x80]]
+  for bytes in not_utf8 {
+    expect string_in(concat([`"`, bytes, `"`]), size) fails Malformed { .. }
+  }
 }
 
 test "any value is passed over whole" {
@@ -57,6 +87,7 @@ test "any value is passed over whole" {
 
 table Piece | text: Str {
   digit     | "7"
+  zero      | "0"
   digits    | "1234567"
   comma     | ","
   item      | "20,"
