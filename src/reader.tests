@@ -1,3 +1,4 @@
+import json
 import ./disguise { private_id, private_snapshot }
 import ./scanner { Chunks, Malformed }
 import ./sketch { Sketch }
@@ -115,9 +116,25 @@ test "a snapshot that's cut short anywhere is refused" {
   for length in 0..sample.size { expect parse(sample.bytes[..length]) fails Malformed { .. } }
 }
 
-test "no damaged byte makes the reader panic" (position: u16, byte: u8) {
+test "a snapshot that isn't JSON is refused, even where it's skipped" {
+  (original, replacement) = each(
+    ("Ann", "A\u{0}n"),
+    ("Ann", `A\qn`),
+    (",32,", ",032,"),
+    (`"node_count":6`, `"node_count":06`),
+    ("[1,[2,[]]]", "[05,[2,[]]]"),
+    ("[1,[2,[]]]", "[1 [2,[]]]"),
+    ("[1,[2,[]]]", "[1,\u{0}[2,[]]]"),
+    ("null", "nul"),
+    ("extra", `ex\ xtra`),
+  )
+  expect parse(sample.replace(original, replacement)) fails Malformed { .. }
+}
+
+test "no damaged byte makes the reader panic, or accept what isn't JSON" (position: u16, byte: u8) {
   var damaged = copy sample.bytes
   damaged[Int(position) % damaged.size] = byte
   found = parse(damaged) catch _ { return }
   expect found.heap.survivors().size == found.ids.size
+  expect json.parse(damaged) succeeds
 }

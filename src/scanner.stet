@@ -16,6 +16,7 @@ const blank = ascii_set(" \t\r\n")
 const string_stops = ascii_set_where(byte => byte < ' ' or byte is '"' | '\\')
 const escape_letters = ascii_set(`"\/bfnrtu`)
 const hex_digits = ascii_set("0123456789abcdefABCDEF")
+const exponent_marks = ascii_set("eE")
 
 // A source of chunks for bytes that are already in memory.
 pub type Chunks { rest: [u8], chunk_size: Size }
@@ -191,29 +192,67 @@ fn read_plain_numbers(bytes: [u8], start: Size, edit numbers: List<Number>) -> S
   at
 }
 
-// Passes over a value of any kind, and gives `add` its text. Only its strings and the nesting of
-// its brackets are checked.
+// Passes over a value of any kind, nested to any depth, and gives `add` its text without the white
+// space.
 pub fn Scanner.any_value<S: Iterator of List<u8>>(edit self, add: fn([u8])) {
-  if @peek_token() is none | some(',' | '}' | ']') { fail @malformed("a value") }
   var closers = List<u8>(), text = List<u8>()
   loop {
-    byte = @peek() else fail @malformed("the rest of a value")
-    if closers.is_empty() and byte is ',' | '}' | ']' { return }
-    if byte == '"' {
+    if closers.last() == '}' {
       @string(edit text)
-      add(concat(["\"", text, "\""]))
-    } else {
-      match byte {
-        '[' => closers.push(']')
-        '{' => closers.push('}')
-        ']' | '}' => if closers.pop() != byte { fail @malformed("the matching bracket") }
-        else => {}
-      }
-
-      add([byte])
-      @at += 1
+      @pass(':', "a colon")
+      add(concat(["\"", text, "\":"]))
     }
 
-    if closers.is_empty() and byte is '"' | '}' | ']' { return }
+    match @peek_token() {
+      some(opener) if opener is '[' | '{' => {
+        closer: u8 = if opener == '[' { ']' } else { '}' }
+        @at += 1
+        add([opener])
+        closers.push(closer)
+        if @peek_token() != closer { continue }
+      }
+      some('"') => {
+        @string(edit text)
+        add(concat(["\"", text, "\""]))
+      }
+      else => {
+        @unquoted_value(edit text)
+        add(text)
+      }
+    }
+
+    // A value has ended, and so may the lists and objects around it.
+    loop {
+      closer = closers.last() else return
+      if @accept(',') { break }
+      @pass(closer, "a comma or the matching bracket")
+      add([closer])
+      _ = closers.pop()
+    }
+
+    add(",")
   }
 }
+
+// Replaces `text` with the next value, which has to be a number, true, false or null.
+fn Scanner.unquoted_value<S: Iterator of List<u8>>(edit self, edit text: List<u8>) {
+  problem = @malformed("a value")
+  text.clear()
+  while @peek() is some(byte) and (byte.is_digit() or byte.is_letter() or byte is '-' | '+' | '.') {
+    text.push(byte)
+    @at += 1
+  }
+
+  if not (is_number(text) or text.utf8() is some("true" | "false" | "null")) { fail problem }
+}
+
+fn is_number(text: [u8]) -> Bool {
+  (mantissa, exponent) = (text.strip_prefix("-") else text).cut_in(exponent_marks)
+  (whole, fraction) = mantissa.cut('.')
+  if not is_digits(whole) or (whole.size > 1 and whole[0] == '0') { return false }
+  if fraction is some(digits) and not is_digits(digits) { return false }
+  power = exponent else return true
+  is_digits(power.strip_prefix("-") else power.strip_prefix("+") else power)
+}
+
+fn is_digits(text: [u8]) -> Bool { not text.is_empty() and text.all(byte => byte.is_digit()) }

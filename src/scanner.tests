@@ -1,3 +1,5 @@
+import json
+
 fn numbers_in(text: Str, chunk_size: Size) -> List<Int> {
   var input = over(Chunks(text, chunk_size)), numbers = List<Int>()
   left_over = input.numbers(some_numbers => {
@@ -83,6 +85,40 @@ test "any value is passed over whole" {
   value = each(`{"a":["]\"",[1,{}]]}`, `"}"`, "-1.5", "null")
   expect value_in("{value},1", size) == value.bytes
   expect value_in(each("[[1]", "[1}", ",", ""), size) fails Malformed { .. }
+}
+
+fn expect_json_parser_to_agree(text: Str, chunk_size: Size) {
+  var input = over(Chunks(text, chunk_size)), found = List<u8>()
+  is_accepted = {
+    input.any_value(piece => found.extend(piece))
+    input.finish()
+    true
+  } catch _ {
+    false
+  }
+
+  options = json.Options { allow_duplicates: true }
+  if is_accepted {
+    expect json.parse_with(found, options).json() == json.parse_with(text, options).json()
+  } else {
+    expect json.parse_with(text, options) fails json.Error { .. }
+  }
+}
+
+test "a value is accepted just if it's JSON, whichever byte is changed, added or left out" {
+  valid = `{"a" : [0,-10.25e+3, 2E-05,true,false ,null,[ ],{}],"\u00e9\n":{"b":[[1]],"c":""}}`
+  for at in 0..=valid.size {
+    for put in ["", "\u{0}", "\u{c}"] + ` "\,:[]{}01-+.eEuax`.chars.map(char => "{char}") {
+      for rest in [valid[at..], valid[min(at + 1, valid.size)..]] {
+        expect_json_parser_to_agree("{valid[..at]}{put}{rest}", 1 + at % 7)
+      }
+    }
+  }
+}
+
+test "a value may be nested deeper than any stack" {
+  value = "[".repeat(100_000) + "]".repeat(100_000)
+  expect value_in(value, 4096) == value.bytes
 }
 
 table Piece | text: Str {
