@@ -1,12 +1,16 @@
 // Reads a V8 heap snapshot. This is the only module that sees its strings, and it keeps none.
 import bitset { BitSet }
 import graph { Graph }
+import json
 import ./heap { EdgeKind, EngineRoot, Heap, Kind, WeakEdge }
 import ./layout { Layout }
+import ./names { Names }
 import ./scanner { Number, Scanner, max_number }
+import ./words { Code, Words }
 
 // The ids are V8's stand-in for addresses. They're kept apart from the heap, to find suspects by.
-pub data Snapshot { heap: Heap, ids: List<Number> }
+// There are names only if there were public words to look for.
+pub data Snapshot { heap: Heap, ids: List<Number>, names: Names? }
 
 pub table Damage | message: LogLine {
   out_of_order   | "it doesn't have snapshot, nodes, edges and strings, once each and in that order"
@@ -30,6 +34,7 @@ type Nodes {
   kinds: List<Kind> = [],
   sizes: List<Size> = [],
   ids: List<Number> = [],
+  names: List<u32> = [],
   edge_counts: List<u32> = [],
   synthetic_by_name: Map<Int, List<Int>> = Map(),
   last_name: Int = 0,
@@ -48,13 +53,14 @@ type Edges {
 // What the name of a WeakMap pair's edges says about the map's table.
 type Table = with_id(Int) | unnamed
 
-// What the strings say about the heap's structure.
+// What the strings say about the heap's structure, and which of them are public names.
 type Meanings {
   engine_roots: Map<Int, EngineRoot> = Map(),
   weak_map_tables: Map<Int, Table> = Map(),  // by the name of a pair's edges
+  codes: List<Code> = [],                    // one for each string, if there are public words
 }
 
-pub fn read<S: Iterator of List<u8>>(take source: S) -> Snapshot {
+pub fn read<S: Iterator of List<u8>>(take source: S, take public: Words? = none) -> Snapshot {
   var input = scanner.over(source)
   input.pass('{', "a JSON object")
   find_member(edit input, :snapshot)
@@ -63,12 +69,12 @@ pub fn read<S: Iterator of List<u8>>(take source: S) -> Snapshot {
   described = Layout.parse(header)
 
   find_next_member(edit input, :nodes)
-  nodes = read_nodes(edit input, described)
+  var nodes = read_nodes(edit input, described)
   find_next_member(edit input, :edges)
   var edges = read_edges(edit input, described, nodes.edge_counts)
   find_next_member(edit input, :strings)
-  meanings =
-    read_strings(edit input, nodes.synthetic_by_name, max(nodes.last_name, edges.last_name))
+  last_name = max(nodes.last_name, edges.last_name)
+  meanings = read_strings(edit input, nodes.synthetic_by_name, last_name, public)
 
   if has_more_members(edit input) and skip_to_member(edit input) is not none {
     fail Damage.out_of_order
@@ -77,17 +83,18 @@ pub fn read<S: Iterator of List<u8>>(take source: S) -> Snapshot {
   input.finish()
 
   edges.weaken_weak_maps(meanings.weak_map_tables, nodes)
-  Snapshot {
-    heap: Heap {
-      kinds: nodes.kinds,
-      sizes: nodes.sizes,
-      holds: edges.holds,
-      edge_kinds: edges.kinds,
-      weak_edges: edges.weak,
-      engine_roots: in_node_order(meanings.engine_roots),
-    },
-    ids: nodes.ids,
+  found = Heap {
+    kinds: nodes.kinds,
+    sizes: nodes.sizes,
+    holds: edges.holds,
+    edge_kinds: edges.kinds,
+    weak_edges: edges.weak,
+    engine_roots: in_node_order(meanings.engine_roots),
   }
+
+  known = take public else return Snapshot { heap: found, ids: nodes.ids, names: none }
+  public_names = Names.of(known, meanings.codes, found, nodes.names, edges.names)
+  Snapshot { heap: found, ids: nodes.ids, names: public_names }
 }
 
 // They're found in the order of their names, which the heap mustn't remember.
@@ -176,6 +183,7 @@ inline fn Nodes.add_row(edit self, described: Layout, row: [Number]) {
   @kinds.push(kind)
   @sizes.push(row[columns.size])
   @ids.push(row[columns.id])
+  @names.push(u32.of(name) else fail Damage.name)
   @edge_counts.push(u32(row[columns.edge_count]))
 }
 
@@ -242,6 +250,7 @@ fn read_strings<S: Iterator of List<u8>>(
   edit input: Scanner<S>,
   synthetic_by_name: Map<Int, List<Int>>,
   last_name: Int,
+  public: Words?,
 ) -> Meanings {
   var meanings = Meanings {}, text = List<u8>(), index = 0
   input.list(item => {
@@ -252,11 +261,20 @@ fn read_strings<S: Iterator of List<u8>>(
       for node in named { meanings.engine_roots[node] = root }
     }
 
+    if public is some(known) { meanings.codes.push(code_of(text, known)) }
+
     index += 1
   })
 
   if last_name >= index { fail Damage.name }
   meanings
+}
+
+// `written` is a string that the scanner has checked, escapes and all.
+fn code_of(written: [u8], public: Words) -> Code {
+  text = written.utf8() else panic("the scanner checked the encoding")
+  if not text.has('\\') { return public.code_of(text) }
+  public.code_of(json.unquote("\"{text}\"") else panic("the scanner checked the escapes"))
 }
 
 // V8 gives a WeakMap's value an edge from its key and one from the map's table. Both have a name
@@ -292,11 +310,13 @@ fn Edges.weaken_weak_maps(edit self, tables: Map<Int, Table>, nodes: Nodes) {
     if is_weak {
       @weak.push(WeakEdge { from: u32(from), to: u32(edge.target) })
     } else {
+      @names[kinds.size] = u32(name)  // The names move up in step with the edges that stay.
       kinds.push(kind)
     }
 
     not is_weak
   })
 
+  @names.truncate(kinds.size)
   @kinds = kinds
 }

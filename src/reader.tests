@@ -32,7 +32,7 @@ const sample = """
 fn parse(text: [u8], chunk_size: Size = 4096) -> Snapshot { read(Chunks(text, chunk_size)) }
 
 test "reads a snapshot wherever its chunks are cut" {
-  Snapshot { heap: found, ids } = parse(sample, each(1, 2, 7, 50, 4096))
+  Snapshot { heap: found, ids, .. } = parse(sample, each(1, 2, 7, 50, 4096))
   expect ids == [1, 3, 5, 7, 9, 11]
   expect found.kinds == [:synthetic, :synthetic, :object, :array, :object, :object]
   expect found.sizes == [0, 0, 32, 64, 24, 16]
@@ -57,6 +57,38 @@ test "a WeakMap's value goes when its key does, even if their names were too lon
   whole = "1 / part of key (A @9) -> value (B @11) pair in WeakMap (table @7)"
   found = parse(sample.replace(whole, name)).heap
   expect found.survivors()[5] and not found.survivors(released: 4)[5]
+}
+
+// The public names of the nodes and then of the edges, with a dash for each that has none.
+fn public_names(text: Str, public: Str) -> Text {
+  var known = Words()
+  known.add_those_in(public)
+  found = read(Chunks(text), known)
+  kept = found.names else panic("there were public words")
+  of_nodes = List.filled_by(found.heap.node_count(), node => kept.of_node(node)?.text() else "-")
+  of_edges = List.filled_by(found.heap.edge_kinds.size, edge => kept.of_edge(edge)?.text() else "-")
+  "{of_nodes.join(" ")} / {of_edges.join(" ")}"
+}
+
+// The sample's three objects and its two properties all have this string for their name.
+fn names_given(written: Str) -> Text {
+  public_names(sample.replace(`Ann \"Lee\"`, written), "Ann Lee")
+}
+
+test names_given {
+  "Ann"                    => "- - Ann - Ann Ann / - - Ann Ann -"
+  `\u0041n\u006E`          => "- - Ann - Ann Ann / - - Ann Ann -"
+  "#Ann"                   => "- - - - - - / - - #Ann #Ann -"
+  `\u003csymbol Lee\u003e` => "- - - - - - / - - <symbol Lee> <symbol Lee> -"
+  "Ann Lee"                => "- - - - - - / - - - - -"
+  `A\nn`                   => "- - - - - - / - - - - -"
+  `\\u0041nn`              => "- - - - - - / - - - - -"
+  `Ann\ud800`              => "- - - - - - / - - - - -"
+}
+
+test "an edge keeps its own name when the edges before it turn out to be weak" {
+  text = sample.replace(",2,3,25]", ",1,2,25]").replace(`Ann \"Lee\"`, "Ann")
+  expect public_names(text, "Ann").ends_with("/ - - Ann Ann Ann")
 }
 
 // Sketches have few weak and internal edges, which are the ones that a string can affect.
@@ -108,6 +140,7 @@ test damage_after {
   ",2,3,25]", ",2,3,24]"               => :edge_target
   ",2,3,25]", ",2,3,30]"               => :edge_target
   ",2,3,25]", ",2,4,25]"               => :name
+  ",1,2,11", ",1,4294967296,11"        => :name
   ",1,2,11", ",1,4,11"                 => :name
   "11,16,0]", "11,9007199254740991,0]" => :too_heavy
 }
