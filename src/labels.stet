@@ -1,11 +1,13 @@
-// What the small snapshot's nodes are called. Every word here is our own.
+// What the small snapshot's nodes are called. Every word here is our own, or a public one.
+import ./kept { Kept }
 import ./small { Small }
 
 // A node's id in the small snapshot, which has nothing to do with the one in the original.
 pub fn id_of(place: Int) -> Int { place + 1 }
 
-pub fn name_of(shrunk: Small, place: Int) -> Text {
-  noun = shrunk.heap.kinds[place].noun
+pub fn name_of(shrunk: Small, public: Kept, place: Int) -> Text {
+  kind = shrunk.heap.kinds[place].noun
+  noun: Text = if public.objects.get(place) is some(name) { "{kind} {name.word}" } else { kind }
   objects = shrunk.counts[place].with_noun("object", "objects")
   match shrunk.places.roles[place] {
     :single(:entry, _) => "entry"

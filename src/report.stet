@@ -5,7 +5,7 @@ import ./labels { id_of, name_of }
 import ./shrink { Shrunk }
 import ./ways { Way }
 
-pub fn write(shrunk: Shrunk) -> Text {
+pub fn write(shrunk: Shrunk, lists_words: Bool) -> Text {
   var sections: List<Text> = [
     "Collecting either snapshot treats the suspects alike. Each @id is the small snapshot's.\n",
     totals(shrunk),
@@ -18,7 +18,13 @@ pub fn write(shrunk: Shrunk) -> Text {
     }
   }
 
+  if lists_words { sections.push(words_used(shrunk.names.words_used())) }
+
   sections.join("\n")
+}
+
+fn words_used(used: [Text]) -> Text {
+  "Public words used ({used.size}):{used.map(word => " {word}").join("")}\n"
 }
 
 fn row(title: Str, original: Int, small: Int) -> List<Text> {
@@ -89,11 +95,20 @@ fn ranges(ids: [Int]) -> Text {
 expect ranges([1, 3, 4, 5, 7, 9, 10]) == "@1 @3-@5 @7 @9-@10"
 
 fn steps(shrunk: Shrunk, way: Way) -> Text {
-  rows = way.map(place => {
+  var rows = List<List<Text>>()
+  for step, place in way {
     bytes = shrunk.small.heap.sizes[place].with_commas()
-    cells: List<Text> = ["@{id_of(place)}", name_of(shrunk.small, place), "{bytes} B"]
-    cells
-  })
+    var cells: List<Text> = [
+      "@{id_of(place)}",
+      name_of(shrunk.small, shrunk.names, place),
+      "{bytes} B",
+    ]
+    if step > 0 and shrunk.names.field_names(way[step - 1], place) is some(fields) {
+      cells.push("via {fields}")
+    }
+
+    rows.push(cells)
+  }
 
   indented(format_table(rows, [:left, :left, :right]))
 }

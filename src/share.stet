@@ -9,16 +9,20 @@ import ./ways { WayLimit }
 pub data Shared { snapshot: Text, comparison: Text }
 
 pub fn share(private: Snapshot, named: [Id], way_limit: WayLimit) -> Shared uses nothing {
-  spec made = shrink.shrink(private.heap, suspects.find(private.ids, named), way_limit)
+  spec made =
+    shrink.shrink(private.heap, suspects.find(private.ids, named), way_limit, private.names)
   claim if succeeds {
-    result.snapshot == made.snapshot and result.comparison == report.write(made)
+    result.snapshot == made.snapshot
+      and result.comparison == report.write(made, private.names is not none)
   }
 
-  shrunk = shrink.shrink(private.heap, suspects.find(private.ids, named), way_limit)
-  Shared { comparison: report.write(shrunk), snapshot: shrunk.snapshot }
+  shrunk = shrink.shrink(private.heap, suspects.find(private.ids, named), way_limit, private.names)
+  comparison = report.write(shrunk, lists_words: private.names is not none)
+  Shared { comparison, snapshot: shrunk.snapshot }
 }
 
-// All that may be revealed. The fields are listed so that a new one isn't let in unnoticed.
+// All that may be revealed, apart from public names. The fields are listed so that a new one isn't
+// let in unnoticed.
 spec fn have_same_shape(first: Heap, second: Heap) -> Bool {
   first.kinds == second.kinds
     and first.sizes == second.sizes
@@ -28,16 +32,16 @@ spec fn have_same_shape(first: Heap, second: Heap) -> Bool {
     and identical(first.engine_roots, second.engine_roots)
 }
 
-// Two snapshots of the same shape, with the same nodes as suspects, give the very same output,
-// whatever their ids and whatever else the reader kept.
-pub proof fn only_the_shape_is_shared(
+// Two snapshots of the same shape, with the same public names and the same nodes as suspects, give
+// the very same output, whatever their ids and whatever else the reader kept.
+pub proof fn only_the_shape_and_public_names_are_shared(
   first: Snapshot,
   first_named: [Id],
   second: Snapshot,
   second_named: [Id],
   way_limit: WayLimit,
 ) {
-  require have_same_shape(first.heap, second.heap)
+  require have_same_shape(first.heap, second.heap) and identical(first.names, second.names)
   claim if share(first, first_named, way_limit) returns one
       and share(second, second_named, way_limit) returns other
       and suspects.find(first.ids, first_named) == suspects.find(second.ids, second_named) {

@@ -1,7 +1,9 @@
 // The whole job, from a heap and its suspects to a small snapshot that has been checked.
 import ./comparison { Comparison, Outcome }
 import ./heap { Heap, entry }
+import ./kept { Kept }
 import ./merging { collects_alike, places_in, survives, surviving_bytes }
+import ./names { Names }
 import ./outline { Outline }
 import ./places { Places }
 import ./reach { has_edge, leads_to }
@@ -15,6 +17,7 @@ import ./writer
 pub data Shrunk {
   snapshot: Text,
   small: Small,
+  names: Kept,
   roots: List<Int>,
   suspects: List<Int>,
   ways: List<List<Way>>,
@@ -22,7 +25,12 @@ pub data Shrunk {
   landmarks: List<Int>,  // the entry, the suspects and what's shown of their ways, in the original
 }
 
-pub fn shrink(original: Heap, suspects: [Int], way_limit: WayLimit) -> Shrunk {
+pub fn shrink(
+  original: Heap,
+  suspects: [Int],
+  way_limit: WayLimit,
+  public: Names? = none,
+) -> Shrunk {
   spec small = result.small.heap
   spec place_of = result.small.places.of_node
   claim place_of.size == original.node_count() and place_of[entry] == entry
@@ -64,7 +72,7 @@ pub fn shrink(original: Heap, suspects: [Int], way_limit: WayLimit) -> Shrunk {
     }
   }
 
-  claim result.snapshot == writer.write(result.small)
+  claim result.snapshot == writer.write(result.small, result.names)
 
   // The bytes to share read back as that very heap. This holds because each call checks it.
   claim reader.read(Chunks(result.snapshot)) returns saved
@@ -75,7 +83,13 @@ pub fn shrink(original: Heap, suspects: [Int], way_limit: WayLimit) -> Shrunk {
   chosen = Outline.of(suspects, found.flat_map(to_suspect => to_suspect))
   made = Small.of(original, Places.of(original, roots, suspects, chosen))
   proof collects_alike(original, chosen.landmarks, made.places.of_node, made.heap)
-  snapshot = writer.write(made)
+  shown = if public is some(found_names) {
+    Kept.of(original, found_names, made.places)
+  } else {
+    Kept {}
+  }
+
+  snapshot = writer.write(made, shown)
 
   // What's compared is read back from the very bytes that will be shared.
   reread = read_back(snapshot, made.heap) else panic("the small snapshot isn't what was built")
@@ -90,6 +104,7 @@ pub fn shrink(original: Heap, suspects: [Int], way_limit: WayLimit) -> Shrunk {
   Shrunk {
     snapshot,
     small: made,
+    names: shown,
     roots: small_roots,
     suspects: small_suspects,
     ways: small_ways,

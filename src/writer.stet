@@ -1,6 +1,7 @@
 // Writes the small heap as a V8 heap snapshot, laid out as V8 does it.
 import json
 import ./heap { EdgeKind, Kind, WeakEdge }
+import ./kept { Kept }
 import ./labels
 import ./small { Small }
 
@@ -32,14 +33,14 @@ fn header(node_count: Size, edge_count: Size) -> Text {
     """
 }
 
-// The position of the string that every named edge gets.
+// The position of the string that an edge gets in place of a private name.
 const erased = 0
 
 // An edge of these kinds has an index in place of a name. The original's could be a customer's
 // number, so it gets its position among its node's edges.
-fn edge_row(kind: EdgeKind, position: Int, to: u32) -> Text {
-  name = if kind is :element | :hidden { position } else { erased }
-  "{Int(kind)},{name},{Int(to) * node_fields.size}"
+fn edge_row(kind: EdgeKind, position: Int, to: u32, name: Int = erased) -> Text {
+  name_or_index = if kind is :element | :hidden { position } else { name }
+  "{Int(kind)},{name_or_index},{Int(to) * node_fields.size}"
 }
 
 // A node's row has these numbers, in the order of `node_fields`.
@@ -59,7 +60,7 @@ spec fn gives_size(row: [u8], size: Int) -> Bool {
 
 data Tables { nodes: List<Text>, edges: List<Text>, strings: List<Text> }
 
-fn Tables.of(shrunk: Small) -> Tables {
+fn Tables.of(shrunk: Small, public: Kept) -> Tables {
   // There's a row for each node, with its exact weight.
   claim result.nodes.size == shrunk.heap.node_count()
   claim every place, row in result.nodes {
@@ -74,7 +75,14 @@ fn Tables.of(shrunk: Small) -> Tables {
     edges_before = edges.size
     first = built.holds.first_edge(place)
     for position, to in built.holds.successors(place) {
-      edges.push(edge_row(built.edge_kinds[first + position], position, to))
+      kind = built.edge_kinds[first + position]
+      name = if public.field_names(place, to, kind) is some(text) {
+        strings.get_or_insert(text, strings.size)
+      } else {
+        erased
+      }
+
+      edges.push(edge_row(kind, position, to, name))
     }
 
     if weak_edges.get(place) is some(weak) {
@@ -83,7 +91,7 @@ fn Tables.of(shrunk: Small) -> Tables {
       }
     }
 
-    name = strings.get_or_insert(labels.name_of(shrunk, place), strings.size)
+    name = strings.get_or_insert(labels.name_of(shrunk, public, place), strings.size)
     id = labels.id_of(place)
     nodes.push(
       node_row(built.kinds[place], name, id, built.sizes[place], edges.size - edges_before)
@@ -93,11 +101,11 @@ fn Tables.of(shrunk: Small) -> Tables {
   Tables { nodes, edges, strings: strings.keys() }
 }
 
-pub fn write(shrunk: Small) -> Text {
+pub fn write(shrunk: Small, public: Kept) -> Text {
   // The list of nodes is those rows, and nothing else.
-  claim result.contains("\n\"nodes\":[{Tables.of(shrunk).nodes.join("\n,")}],\n")
+  claim result.contains("\n\"nodes\":[{Tables.of(shrunk, public).nodes.join("\n,")}],\n")
 
-  Tables { nodes, edges, strings } = Tables.of(shrunk)
+  Tables { nodes, edges, strings } = Tables.of(shrunk, public)
   """
     {header(nodes.size, edges.size)},
     "nodes":[{nodes.join("\n,")}],

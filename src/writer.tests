@@ -15,7 +15,7 @@ fn shrink(drawn: Sketch, suspects: [Int]) -> Small {
 test "what's written is JSON, and reads back as the same heap" (seed: u64) {
   drawn = Sketch.random(seed)
   shrunk = shrink(drawn, drawn.random_suspects(seed))
-  text = write(shrunk)
+  text = write(shrunk, Kept {})
   expect json.parse(text) succeeds
 
   var expected = shrunk.heap
@@ -26,7 +26,7 @@ test "what's written is JSON, and reads back as the same heap" (seed: u64) {
 test "each node is named for its role" {
   // Suspect 12 is at the end of a chain. It owns 13, shares 14 with root 1, and 15 is garbage.
   drawn = Sketch.of(16, chain(0, 13) + [(12, 14), (1, 14)])
-  expect json.parse(write(shrink(drawn, [12]))).at("strings").decode<List<Text>>() == [
+  expect json.parse(write(shrink(drawn, [12]), Kept {})).at("strings").decode<List<Text>>() == [
     "(erased)",
     "entry",
     "suspect 1 (object)",
