@@ -1,10 +1,11 @@
-// leakshare SNAPSHOT SUSPECT... --out FILE
+// leakshare SNAPSHOT SUSPECT... --out FILE [--public FILE]...
 import cli
 import io
 import ./reader { Snapshot }
 import ./share
 import ./suspects
 import ./ways { WayLimit }
+import ./words { Words }
 import ./writer
 
 // All that's saved or printed is what `share` made, and it's saved whole or not at all.
@@ -29,6 +30,7 @@ data Options {
   suspects: Suspects,        // the ids of the objects that may have leaked, such as @1234
   out: cli.File,             // where to save the small snapshot
   ways: WayLimit = 4,        // how many ways to each suspect to show object by object
+  public: List<cli.File>,    // any text whose words may be shown as names
 }
 
 Options is cli.Cli {
@@ -36,6 +38,7 @@ Options is cli.Cli {
   suspects as "SUSPECT"
   out as "-o --out FILE"
   ways as "--ways N"
+  public as "--public FILE"
 }
 
 table Exit   | code: u8 {
@@ -71,11 +74,37 @@ fn protect_original(source: io.Stat?, out: Path) {
   }
 }
 
+fn unusable(public: cli.File, why: LogLine) -> Failure {
+  Failure { exit: :cant_start, message: "--public {public} {why}" }
+}
+
+// The words of the --public files, or none if there are no such files.
+fn public_words(options: Options, source: io.Stat?) -> Words? {
+  if options.public.is_empty() { return none }
+  original = source else io.stat("/dev/stdin")  // A pipe has a name too.
+  var found = Words()
+  for public in options.public {
+    // These two come before the read, which would use up a pipe or wait for it.
+    if original is some(private) and io.stat(public.path())?.is_same_file(private) == true {
+      fail unusable(public, "is the original")
+    }
+
+    if io.is_same_file(public.path(), options.out.path()) { fail unusable(public, "is also --out") }
+    text = io.read(public.path())
+    if text.starts_with(`{"snapshot"`) { fail unusable(public, "is a heap snapshot") }
+    found.add_those_in(text)
+  }
+
+  found
+}
+
 fn load(options: Options) -> Snapshot {
   opened = if options.snapshot.path() is some(path) { io.open(path) } else { io.open_stdin() }
-  protect_original(if opened is some(source) { source.stat() } else { none }, options.out.path())
-  file = take opened else return reader.read(io.stdin())
-  reader.read(file.into_reader())
+  source = if opened is some(original) { original.stat() } else { none }
+  public = public_words(options, source)
+  protect_original(source, options.out.path())
+  file = take opened else return reader.read(io.stdin(), public)
+  reader.read(file.into_reader(), public)
 }
 
 fn run(options: Options) {

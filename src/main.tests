@@ -234,3 +234,248 @@ test "--out can be new, empty or an earlier output, or any other file if there's
 test "whatever fails, the output is the old file or the whole new one" with scenarios {
   with_tool(() => check_all_or_nothing("in @7012 -o out"))
 }
+
+// A snapshot in V8's layout, given the items of its three lists.
+fn snapshot_of(nodes: Str, edges: Str, strings: Str) -> Text {
+  (node_count, edge_count) = (nodes.split(',').count() / 7, edges.split(',').count() / 3)
+  """
+    {writer.opening()}"node_count":{node_count},"edge_count":{edge_count}},
+    "nodes":[{nodes}],"edges":[{edges}],"strings":[{strings}]}
+    """
+}
+
+test "public names are shown on the ways, and the words used come last" with scenarios {
+  original = snapshot_of(
+    "9,0,1001,0,1,0,0, 3,2,1003,32,1,0,0, 3,4,1005,56,1,0,0, 3,6,1007,120,1,0,0, "
+      + "3,8,1009,16,1,0,0, 5,9,1011,64,1,0,0, 3,11,1013,40,1,0,0, 3,13,1015,48,2,0,0, "
+      + "3,8,1017,24,1,0,0, 3,16,1019,72,1,0,0, 2,18,1021,2000,0,0,0",
+    "5,1,7, 2,3,14, 2,5,21, 2,7,28, 1,733,35, 3,10,42, 0,12,49, 2,14,21, 2,15,56, 1,0,63, "
+      + "2,17,70",
+    `"", "1", "global", "tenants", "Object", "AnnLee", "Pool", "listeners", "Array", `
+      + `"onDrain", "context", "system / Context", "client", "Client", "pool", "results", `
+      + `"RoyaltyStatement", "payee", "Ann Lee, GB29NWBK"`,
+  )
+  expected = """
+    Collecting either snapshot treats the suspects alike. Each @id is the small snapshot's.
+
+                             original     small
+    Nodes                          11        11
+    Bytes                       2,472     2,472
+    Bytes that survive          2,472     2,472
+    Suspect 1 (@2)           survives  survives
+      bytes that it retains     2,072     2,072
+      roots that reach it           2         2
+    Suspect 2 (@3)           survives  survives
+      bytes that it retains     2,248     2,248
+      roots that reach it           2         2
+
+    Suspects that each root reaches
+      original  small  roots
+      1, 2      1, 2   @1 @4
+
+    Way 1 to suspect 1
+      @4   root (object global)          32 B
+      @5   object                        56 B
+      @6   object Pool                  120 B
+      @7   object Array                  16 B  via listeners
+      @3   suspect 2 (closure onDrain)   64 B
+      @8   object                        40 B
+      @9   object Client                 48 B  via client
+      @10  object Array                  24 B  via results
+      @2   suspect 1 (object)            72 B
+
+    Way 1 to suspect 2
+      @4  root (object global)          32 B
+      @5  object                        56 B
+      @6  object Pool                  120 B
+      @7  object Array                  16 B  via listeners
+      @3  suspect 2 (closure onDrain)   64 B
+
+    Public words used (9): Array Client Pool client global listeners onDrain pool results
+
+    """
+  with_tool(() => {
+    write_file("in", original)
+    source = """
+      class Pool \{ constructor() \{ this.listeners = []; } }
+      class Client \{
+        constructor(pool) \{ this.pool = pool; this.results = [];
+          pool.listeners.push(function onDrain() \{ return client; }); const client = this; }
+      }
+      """
+    write_file("pool.js", source)
+    write_file("mine.txt", "global\nArray\n")
+    expect run_command("in @1019 @1011 -o out --public pool.js --public mine.txt")
+      == CommandResult { stdout: expected }
+  })
+}
+
+test "only a whole public word names anything, and only an object or a field" with scenarios {
+  original = snapshot_of(
+    "9,0,1001,0,1,0,0, 3,2,1003,32,2,0,0, 3,5,1005,40,1,0,0, 6,7,1007,48,1,0,0, "
+      + "4,7,1009,56,1,0,0, 3,8,1011,64,1,0,0, 3,10,1013,72,1,0,0, 2,7,1015,80,0,0,0",
+    "5,1,7, 2,3,14, 6,4,49, 2,6,21, 3,4,28, 5,4,35, 2,9,42, 2,11,49",
+    `"", "1", "Global", "4711", "head", "Pooled", "get head", "Pool", "lives", "9lives", `
+      + `"Pool Client", "Head"`,
+  )
+  expected = """
+    Collecting either snapshot treats the suspects alike. Each @id is the small snapshot's.
+
+                             original     small
+    Nodes                           8         8
+    Bytes                         392       392
+    Bytes that survive            392       392
+    Suspect 1 (@2)           survives  survives
+      bytes that it retains        80        80
+      roots that reach it           2         2
+
+    Suspects that each root reaches
+      original  small  roots
+      1         1      @1 @3
+
+    Way 1 to suspect 1
+      @3  root (object)       32 B
+      @4  object              40 B
+      @5  regular expression  48 B
+      @6  compiled code       56 B
+      @7  object              64 B
+      @8  object              72 B
+      @2  suspect 1 (string)  80 B
+
+    Public words used (0):
+
+    """
+  with_tool(() => {
+    write_file("in", original)
+    write_file("words.txt", "global Pool Client head 4711 9lives\n")
+    expect run_command("in @1015 -o out --public words.txt") == CommandResult { stdout: expected }
+  })
+}
+
+test "fields may be private or symbols, and several may lead to one object" with scenarios {
+  original = snapshot_of(
+    "9,0,1001,0,1,0,0, 3,2,1003,32,2,0,0, 3,5,1005,40,5,0,0, 8,10,1007,1048,2,0,0, "
+      + "5,13,1009,56,1,0,0, 2,13,1011,64,0,0,0",
+    "5,1,7, 2,3,14, 2,4,14, 2,6,21, 2,7,21, 2,8,21, 0,8,21, 0,9,21, 2,11,28, 2,12,28, " + "2,14,35",
+    `"", "1", "Window", "<symbol kQueue>", "<symbol iban>", "$Queue_2", "tail", "Ann", `
+      + `"head", "Z", "Socket", "#job", "#cents", "run", "job"`,
+  )
+  expected = """
+    Collecting either snapshot treats the suspects alike. Each @id is the small snapshot's.
+
+                             original     small
+    Nodes                           6         6
+    Bytes                       1,240     1,240
+    Bytes that survive          1,240     1,240
+    Suspect 1 (@2)           survives  survives
+      bytes that it retains        64        64
+      roots that reach it           2         2
+
+    Suspects that each root reaches
+      original  small  roots
+      1         1      @1 @3
+
+    Way 1 to suspect 1
+      @3  root (object)            32 B
+      @4  object $Queue_2          40 B  via <symbol kQueue>
+      @5  native object Socket  1,048 B  via Z, head, tail
+      @6  closure run              56 B  via #job
+      @2  suspect 1 (string)       64 B  via job
+
+    Public words used (8): $Queue_2 Socket Z head job kQueue run tail
+
+    """
+  with_tool(() => {
+    write_file("a.js", "class $Queue_2\{#job;head;tail}/*Z*/")
+    write_file("b.txt", "Socket,run;kQueue\r\nunused\r\n")
+    write_file("empty.txt", "")
+    expect run_command(
+      "- @1011 -o out --public a.js --public b.txt --public empty.txt",
+      input: original,
+    ) == CommandResult { stdout: expected }
+  })
+}
+
+test "a stand-in is never named, and the words inside it aren't used" with scenarios {
+  original = snapshot_of(
+    "9,0,1001,0,1,0,0, 3,2,1003,8,1,0,0, 3,4,1005,16,1,0,0, 3,4,1007,24,1,0,0, "
+      + "3,4,1009,32,1,0,0, 3,4,1011,40,1,0,0, 3,4,1013,48,1,0,0, 3,7,1015,56,1,0,0, "
+      + "3,4,1017,64,1,0,0, 3,4,1019,72,1,0,0, 3,4,1021,80,1,0,0, 3,4,1023,88,1,0,0, "
+      + "3,9,1025,200,1,0,0, 3,11,1027,4096,0,0,0, 3,12,1029,300,0,0,0",
+    "5,1,7, 2,3,14, 2,3,21, 2,3,28, 2,5,35, 2,3,42, 2,6,49, 2,3,56, 2,8,63, 2,3,70, 2,3,77, "
+      + "2,3,84, 2,10,91",
+    `"", "1", "global", "next", "Cell", "into", "inner", "Hidden", "out", "Job", "data", `
+      + `"Buffer", "Lost"`,
+  )
+  expected = """
+    Collecting either snapshot treats the suspects alike. Each @id is the small snapshot's.
+
+                             original     small
+    Nodes                          15        12
+    Bytes                       5,124     5,124
+    Bytes that survive          4,824     4,824
+    Suspect 1 (@2)           survives  survives
+      bytes that it retains     4,296     4,296
+      roots that reach it           2         2
+
+    Suspects that each root reaches
+      original  small  roots
+      1         1      @1 @3
+
+    Way 1 to suspect 1
+      @3   root (object)             8 B
+      @4   object Cell              16 B  via next
+      @5   object Cell              24 B  via next
+      @6   object Cell              32 B  via next
+      @10  chain of 4 objects      208 B
+      @7   object Cell              72 B
+      @8   object Cell              80 B  via next
+      @9   object Cell              88 B  via next
+      @2   suspect 1 (object Job)  200 B  via next
+
+    Public words used (3): Cell Job next
+
+    """
+  with_tool(() => {
+    write_file("in", original)
+    write_file("words.txt", "Cell Hidden Job Buffer Lost next into inner out data\n")
+    expect run_command("in @1025 -o out --public words.txt") == CommandResult { stdout: expected }
+  })
+}
+
+test "a --public file that can't be used is named, and nothing is saved" with scenarios {
+  with_tool(() => {
+    write_file("words", "global")
+    write_file("monday.json", leak())
+    for (arguments, message) in [
+      ("-o out --public words --public monday.json", "--public monday.json is a heap snapshot"),
+      ("-o out --public missing.js", `"missing.js": no such file or folder`),
+      ("-o ./words --public words", "--public words is also --out"),
+      ("-o out --public ./in", "--public ./in is the original"),
+    ] {
+      expect run_command("in @7012 {arguments}") == failure(2, message)
+    }
+
+    expect run_command("- @7012 -o words --public words", input: leak())
+      == failure(2, "--public words is also --out")
+    expect read_file("in") == leak() and read_file("out") == earlier()
+    expect read_file("words") == "global"
+  })
+}
+
+test "a snapshot that isn't valid JSON is refused, and nothing is saved" with scenarios {
+  original = snapshot_of(
+    "9,0,1001,0,1,0,0, 3,2,1003,32,1,0,0, 2,4,1005,40,0,0,0",
+    "5,1,7, 2,3,14",
+    `"", "1", "global", "payee", "Ann Lee"`,
+  )
+  with_tool(() => {
+    for (good, bad) in [("Ann Lee", `Ann\qLee`), ("Ann Lee", "Ann\u{0}Lee"), ("[5,", "[05,")] {
+      ran = run_command("- @1005 -o out", input: original.replace(good, bad))
+      expect ran.exit_code == 1 and ran.stdout == "" and not ran.stderr.contains("Ann")
+    }
+
+    expect read_file("out") == earlier()
+    expect run_command("- @1005 -o out", input: original).exit_code == 0
+  })
+}

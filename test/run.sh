@@ -50,3 +50,31 @@ for out in in ./in link hard_link; do
 done
 expect_exit 2 sh -c 'gzip -dc packed | "$0" - @3 -o packed' "$PROGRAM"
 cmp packed original_packed
+
+# Public words may come through a pipe, but never from the original or from --out, by any name. The
+# space keeps this original from being known by how it begins.
+echo Pool > words
+ln -s words words_link
+ln words words_hard_link
+{ printf ' '; cat in; } > spaced
+ln -s spaced spaced_link
+mkdir folder
+expect_exit 0 sh -c 'cat words | "$0" in @3 -o small --public /dev/stdin --public words' "$PROGRAM"
+expect_exit 0 sh -c 'cat in | "$0" - @3 -o small --public words' "$PROGRAM"
+
+expect_refused() {
+  expect_exit 2 timeout 20 sh -c "$2 --public words --public $1" "$PROGRAM"
+  grep -q -- "$1" err
+  test ! -e new
+}
+
+expect_refused folder '"$0" in @3 -o new'
+expect_refused spaced_link '"$0" spaced @3 -o new'
+expect_refused spaced '"$0" - @3 -o new < spaced'
+expect_refused spaced '"$0" - @3 -o new <> spaced'
+expect_refused /dev/stdin 'cat spaced | "$0" - @3 -o new'
+expect_refused fifo '"$0" fifo @3 -o new'
+expect_refused fifo '"$0" in @3 -o fifo'
+expect_refused words '"$0" in @3 -o words_link'
+expect_refused words '"$0" in @3 -o words_hard_link'
+test "$(cat words)" = Pool
