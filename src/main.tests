@@ -1,5 +1,6 @@
 // These tests run the real main on a simulated machine.
 import json
+import random
 import server/scenarios { CommandResult, check_all_or_nothing, read_file, run_command, write_file }
 import ./disguise { Meanings, private_id, private_snapshot }
 import ./heap { EdgeKind, Kind }
@@ -85,7 +86,7 @@ test "heaps that differ only in their contents give the very same output" (
 }
 
 // A saved snapshot as any JSON parser sees it, without our reader.
-data Saved { drawn: Sketch, names: List<Text> }
+data Saved { drawn: Sketch, names: List<Text>, link_names: List<Text> = [] }
 
 fn Saved.parse(text: Str) -> Saved {
   file = json.parse(text)
@@ -101,6 +102,8 @@ fn Saved.parse(text: Str) -> Saved {
     for _ in 0..row[4] {
       at = 3 * saved.drawn.links.size
       saved.drawn.links.push(Link { from, to: edges[at + 2] / 7, kind: EdgeKind.all[edges[at]] })
+      is_index = EdgeKind.all[edges[at]] is :element | :hidden
+      saved.link_names.push(if is_index { "{edges[at + 1]}" } else { strings[edges[at + 1]] })
     }
   }
 
@@ -124,7 +127,7 @@ test "the saved file counts each object once, and collects as the original does"
     ids = suspects.map(node => "@{private_id(node, seed)}").join(" ")
     input = private_snapshot(drawn, seed, Meanings.random(drawn, seed))
     ran = run_command("- {ids} -o out --ways {1 + seed % 4}", input)
-    Saved { drawn: small, names } = Saved.parse(read_file("out") else "")
+    Saved { drawn: small, names, .. } = Saved.parse(read_file("out") else "")
 
     expect small.sizes.sum() == drawn.sizes.sum()
     place_of = drawn.sizes.map(bit => {
@@ -477,5 +480,170 @@ test "a snapshot that isn't valid JSON is refused, and nothing is saved" with sc
 
     expect read_file("out") == earlier()
     expect run_command("- @1005 -o out", input: original).exit_code == 0
+  })
+}
+
+// Some of these are made of public words, and the others come close. Every kind of node and edge
+// uses them, and so they're also the contents of strings and the targets of indexes.
+const spellings: List<Text> = [
+  "Pool", "head", "Z", "$a_1", "object", "#head", "#Z", "<symbol head>", "<symbol Pool>", "Ann",
+  "#Ann", "pool", "Pool head", "head, Z", "4711", "", "é",
+]
+
+// A heap whose node n weighs 2^n bytes, with several links between some of its nodes.
+fn named_at_random(seed: u64) -> Saved {
+  var drawn = Sketch.random(seed), rng = random.new(seed)
+  drawn.sizes = List.filled_by(drawn.sizes.size, node => Size(1 << node))
+  for edit kind in drawn.kinds {
+    if rng.below(2) == 0 { kind = [Kind.object, :closure, :native][rng.below(3)] }
+  }
+
+  for link in copy drawn.links {
+    for _ in 0..rng.below(4) {
+      drawn.links.push(Link { ..link, kind: EdgeKind.all[rng.below(EdgeKind.all.size)] })
+    }
+  }
+
+  drawn.links.sort_by(link => link.from)
+  Saved {
+    names: drawn.kinds.map(_ => spellings[rng.below(spellings.size)]),
+    link_names: drawn.links.map(_ => spellings[rng.below(spellings.size)]),
+    drawn,
+  }
+}
+
+// Node n has the id n.
+fn Saved.text(self) -> Text {
+  position = Map.of(spellings, text => (text, spellings.find(text) else 0))
+  var nodes = List<Text>(), edges = List<Text>()
+  for node, kind in @drawn.kinds {
+    count = @drawn.links.count(link => link.from == node)
+    nodes.push("{Int(kind)},{position[@names[node]]},{node},{@drawn.sizes[node]},{count},0,0")
+  }
+
+  for at, link in @drawn.links {
+    edges.push("{Int(link.kind)},{position[@link_names[at]]},{7 * link.to}")
+  }
+
+  snapshot_of(nodes.join(","), edges.join(","), spellings.map(text => json.quote(text)).join(","))
+}
+
+// The ticket's rules, applied to a run that had no --public.
+data Model { original: Saved, plain: Saved, public: List<Text> }
+
+// The original's node, if the place shows one singly.
+fn Model.single_at(self, place: Int) -> Int? {
+  label = @plain.names[place]
+  if label[0].is_digit() or label.starts_with("chain of ") { return none }
+  @original.drawn.sizes.find(@plain.drawn.sizes[place])
+}
+
+fn Model.word_for(self, place: Int) -> Text? {
+  node = try @single_at(place)
+  is_object = @original.drawn.kinds[node] is :object | :closure | :native
+  name = @original.names[node]
+  if is_object and @plain.names[place] != "entry" and @public.has(name) { name } else { none }
+}
+
+fn Model.label(self, place: Int) -> Text {
+  label = @plain.names[place]
+  word = @word_for(place) else return label
+  if label.strip_suffix(")") is some(start) { "{start} {word})" } else { "{label} {word}" }
+}
+
+// The names that are kept on the edges of these kinds, each with its word.
+fn Model.fields(self, from: Int, to: Int, kinds: [EdgeKind]) -> List<(Text, Text)> {
+  var found = List<(Text, Text)>()
+  for at, link in @original.drawn.links {
+    if link.kind is not :property | :context or not kinds.has(link.kind) { continue }
+    if link.from != @single_at(from) or link.to != @single_at(to) { continue }
+    name = @original.link_names[at]
+    for word in @public {
+      if name == word or name == "#{word}" or name == "<symbol {word}>" {
+        found.push_unique((name, word))
+      }
+    }
+  }
+
+  found.sorted()
+}
+
+// The ways with their names, and with one space between columns.
+fn Model.named_ways(self, plain_ways: Str) -> List<Text> {
+  var lines = List<Text>(), previous: Int? = none
+  for line in plain_ways.lines() {
+    [place] = places_on(line) else {
+      previous = none
+      lines.push(line)
+      continue
+    }
+
+    bytes = @plain.drawn.sizes[place].with_commas()
+    var step = "@{place + 1} {@label(place)} {bytes} B"
+    if previous is some(from) and @fields(from, place, EdgeKind.all) is [_, ..] {
+      step.add(" via {@fields(from, place, EdgeKind.all).map(field => field.0).join(", ")}")
+    }
+
+    lines.push(step)
+    previous = place
+  }
+
+  lines
+}
+
+fn places_on(line: Str) -> List<Int> {
+  id = line.strip_prefix("  @") else return []
+  [(id.cut(' ').0.to_int() else panic("no id")) - 1]
+}
+
+// A comparison's figures, and then all that follows them.
+fn cut_at_ways(comparison: Str) -> (Str, Str) {
+  at = comparison.find_bytes("\nWay ") else comparison.find_bytes("\nPublic ") else comparison.size
+  (comparison[..at], comparison[at..])
+}
+
+test "just the public names are added, and the words used give the same output" (seed: u64)
+    with scenarios {
+  original = named_at_random(seed)
+  var rng = random.new(~seed)
+  candidates: List<Text> = ["Pool", "head", "Z", "$a_1", "object", "entry", "erased", "unused"]
+  public = candidates.filter(_ => rng.below(4) > 0)
+  ids = original.drawn.random_suspects(seed).map(node => "@{node}").join(" ")
+  with_tool(() => {
+    write_file("in", original.text())
+    write_file("words", "4711 é {public.join(" ")}")
+    plain_run = run_command("in {ids} -o plain")
+    ran = run_command("in {ids} -o out --public words")
+    model = Model { original, plain: Saved.parse(read_file("plain") else ""), public }
+
+    var expected = copy model.plain, used = List<Text>()
+    for place, edit name in expected.names {
+      name = model.label(place)
+      if model.word_for(place) is some(word) { used.push_unique(word) }
+    }
+
+    for at, link in expected.drawn.links {
+      fields = model.fields(link.from, link.to, [link.kind])
+      if not fields.is_empty() {
+        expected.link_names[at] = fields.map(field => field.0).join(", ")
+      }
+
+      for (_, word) in fields { used.push_unique(word) }
+    }
+
+    saved = read_file("out") else ""
+    expect Saved.parse(saved) == expected
+    strings = json.parse(saved).at("strings").decode<List<Text>>()
+    expect strings[1..].all(text => expected.names.has(text) or expected.link_names.has(text))
+
+    (figures, ways) = cut_at_ways(ran.stdout)
+    (plain_figures, plain_ways) = cut_at_ways(plain_run.stdout)
+    last_line = (["Public words used ({used.size}):"] + used.sorted()).join(" ")
+    expect figures == plain_figures
+    expect ways.lines().map(line => line.words().list().join(" "))
+      == model.named_ways(plain_ways) + ["", last_line]
+
+    write_file("words", used.sorted().join("\n"))
+    expect run_command("in {ids} -o again --public words") == ran and read_file("again") == saved
   })
 }

@@ -18,7 +18,7 @@ meta = {
 header = json.dumps({"meta": meta, "node_count": COUNT + 1, "edge_count": 2 * COUNT - 1})
 nodes = "".join(f"\n,1,0,{n},{SIZE},{len(neighbors(n))}" for n in range(1, COUNT + 1))
 edges = "".join(f"\n,0,0,{5 * m}" for n in range(1, COUNT + 1) for m in neighbors(n))
-snapshot = f'{{"snapshot":{header},"nodes":[0,0,0,0,1{nodes}],"edges":[0,0,5{edges}],"strings":[""]}}'
+snapshot = f'{{"snapshot":{header},"nodes":[0,0,0,0,1{nodes}],"edges":[0,0,5{edges}],"strings":["Cell"]}}'
 
 command = [os.environ["PROGRAM"], "-", f"@{SUSPECT}", "-o", "small"]
 report = subprocess.run(command, input=snapshot, check=True, capture_output=True, text=True).stdout
@@ -30,3 +30,10 @@ assert f"bytes that it retains {retained} {retained}" in " ".join(report.split()
 with open("small") as file:
     sizes = json.load(file)["nodes"][3::7]
 assert len(sizes) == 13 and sum(sizes) == COUNT * SIZE and max(sizes) < 1 << 32, sizes
+
+# Every object and every edge has a public name now, but only those that are shown singly keep it.
+with open("words", "w") as file:
+    file.write(" ".join(f"word{n}" for n in range(500_000)) + " Cell")
+command += ["--public", "words"]
+report = subprocess.run(command, input=snapshot, check=True, capture_output=True, text=True).stdout
+assert report.endswith("Public words used (1): Cell\n") and report.count("object Cell") == 8, report

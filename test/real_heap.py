@@ -100,3 +100,24 @@ with open("small.heapsnapshot") as file:
     shared = file.read() + report
 for secret in ["Payee", "payee", "Royalty", "Statement", "ledger", "918273", "555000111"]:
     assert secret not in shared, secret
+
+# The library's names come out, and no others. Of the public words, "Payee" is only ever a
+# string's contents, and "cents" only names fields inside stand-ins.
+def run_with(words, out):
+    with open("words", "w") as file:
+        file.write(words)
+    command = [os.environ["PROGRAM"], "private.heapsnapshot", *ids, "-o", out, "--public", "words"]
+    printed = subprocess.run(command, check=True, capture_output=True, text=True).stdout
+    with open(out) as file:
+        return printed, file.read()
+
+
+printed, saved = run_with("class Statement { ledger; cache: Map; next; Payee; cents }", "named")
+used = "Map Statement cache ledger next"
+assert printed.endswith(f"\n\nPublic words used (5): {used}\n"), printed
+assert re.search(r"object Map +\d+ B  via cache\n", printed), printed
+assert run_with(used, "again") == (printed, saved)
+named = Heap("named")
+assert (named.kinds, named.ids, named.sizes, named.holds) == (small.kinds, small.ids, small.sizes, small.holds)
+for secret in ["Payee", "cents", "Royalty", "notes"]:
+    assert secret not in printed + saved, secret
