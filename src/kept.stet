@@ -13,8 +13,19 @@ pub data Kept {
 }
 
 pub fn Kept.of(original: Heap, public: Names, placed: Places) -> Kept {
+  // An object's name is a public word, and belongs to the one node that its place shows.
+  claim every place, name in result.objects {
+    public.words.all.has(name.word)
+      and placed.roles.get(place) is some(:single(_, node))
+      and public.of_node(node) == name
+  }
+
+  claim are_true_fields(result.fields, original, public, placed)
+
   var kept = Kept {}
   for from, role in placed.roles {
+    invariant are_true_fields(kept.fields, original, public, placed)
+
     :single(reason, node) = role else continue
 
     // The entry's label has no kind for a word to follow.
@@ -22,15 +33,55 @@ pub fn Kept.of(original: Heap, public: Names, placed: Places) -> Kept {
 
     first = original.holds.first_edge(node)
     for position, target in original.holds.successors(node) {
+      invariant are_true_fields(kept.fields, original, public, placed)
+
       to = Int(placed.of_node[target])
       if to == from or placed.roles[to] is :stand_in(_) { continue }
       name = public.of_edge(first + position) else continue
       kind = original.edge_kinds[first + position]
+      prove is_true_field(Field { name, kind }, from, to, original, public, placed)
       kept.fields.get_or_insert((from, to), []).push(Field { name, kind })
     }
   }
 
   kept
+}
+
+spec fn are_true_fields(
+  fields: Map<(Int, Int), List<Field>>,
+  original: Heap,
+  public: Names,
+  placed: Places,
+) -> Bool {
+  every ends, between in fields {
+    every field in between {
+      is_true_field(field, ends.0, ends.1, original, public, placed)
+    }
+  }
+}
+
+// Whether the field has the kind and the public name of an edge between the two nodes that these
+// places show singly.
+spec fn is_true_field(
+  field: Field,
+  from: Int,
+  to: Int,
+  original: Heap,
+  public: Names,
+  placed: Places,
+) -> Bool {
+  public.words.all.has(field.name.word)
+    and placed.roles.get(from) is some(:single(_, node))
+    and placed.roles.get(to) is some(:single(_, _))
+    and 0 <= node < original.holds.node_count
+    and any position, target in original.holds.successors(node) {
+      edge = original.holds.first_edge(node) + position
+      placed.of_node.get(target) is some(place)
+        and place == to
+        and original.edge_kinds.get(edge) == field.kind
+        and public.of_edge(edge) returns _
+        and public.of_edge(edge) == field.name
+    }
 }
 
 // The names of the fields from one place to another, of one kind or else of all.

@@ -5,8 +5,8 @@ import ./words { Code, Name, Words, form_of, not_public }
 
 pub type Names {
   pub readonly words: Words,
-  of_nodes: List<Code>,
-  of_edges: List<Code>,  // one for each of the heap's `holds.targets`
+  pub readonly of_nodes: List<Code>,
+  pub readonly of_edges: List<Code>,  // one for each of the heap's `holds.targets`
 }
 
 // `codes` has one for each of a snapshot's strings. The names are given as positions among those.
@@ -14,22 +14,45 @@ pub fn Names.of(
   take public: Words,
   codes: [Code],
   named: Heap,
-  take node_names: List<u32>,
-  take edge_names: List<u32>,
+  node_names: [u32],
+  edge_names: [u32],
 ) -> Names {
-  for node, edit name in node_names {
+  // A name is its own node's or edge's, and no other kinds than these have one.
+  claim result.of_nodes.size == node_names.size and every node, code in result.of_nodes {
+    code == not_public
+      or (codes.get(node_names[node]) == code
+        and named.kinds.get(node) is some(:object | :closure | :native))
+  }
+
+  claim result.of_edges.size == edge_names.size and every edge, code in result.of_edges {
+    code == not_public
+      or (codes.get(edge_names[edge]) == code
+        and named.edge_kinds.get(edge) is some(:property | :context))
+  }
+
+  of_nodes = List.filled_by(node_names.size, node => {
     // Any other kind's name is its contents, or may quote them.
     is_object = named.kinds[node] is :object | :closure | :native
-    name = if is_object and form_of(codes[name]) == :plain { codes[name] } else { not_public }
-  }
+    code = codes[node_names[node]]
+    if is_object and form_of(code) == :plain { code } else { not_public }
+  })
 
-  for edge, edit name in edge_names {
-    name = if named.edge_kinds[edge] is :property | :context { codes[name] } else { not_public }
-  }
+  of_edges = List.filled_by(edge_names.size, edge => {
+    is_field = named.edge_kinds[edge] is :property | :context
+    if is_field { codes[edge_names[edge]] } else { not_public }
+  })
 
-  Names { words: public, of_nodes: node_names, of_edges: edge_names }
+  Names { words: public, of_nodes, of_edges }
 }
 
-pub fn Names.of_node(self, node: Int) -> Name? { @words.name_with(@of_nodes[node]) }
+pub fn Names.of_node(self, node: Int) -> Name? {
+  claim if result is some(name) { @words.all.has(name.word) }
 
-pub fn Names.of_edge(self, edge: Int) -> Name? { @words.name_with(@of_edges[edge]) }
+  @words.name_with(@of_nodes[node])
+}
+
+pub fn Names.of_edge(self, edge: Int) -> Name? {
+  claim if result is some(name) { @words.all.has(name.word) }
+
+  @words.name_with(@of_edges[edge])
+}

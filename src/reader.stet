@@ -69,7 +69,7 @@ pub fn read<S: Iterator of List<u8>>(take source: S, take public: Words? = none)
   described = Layout.parse(header)
 
   find_next_member(edit input, :nodes)
-  var nodes = read_nodes(edit input, described)
+  nodes = read_nodes(edit input, described)
   find_next_member(edit input, :edges)
   var edges = read_edges(edit input, described, nodes.edge_counts)
   find_next_member(edit input, :strings)

@@ -113,6 +113,22 @@ pub fn shrink(
   }
 }
 
+pub proof fn names_alter_nothing_else(
+  original: Heap,
+  suspects: [Int],
+  way_limit: WayLimit,
+  public: Names,
+) {
+  claim if shrink(original, suspects, way_limit) returns plain
+      and shrink(original, suspects, way_limit, public) returns named {
+    identical(named.small, plain.small)
+      and named.roots == plain.roots
+      and named.suspects == plain.suspects
+      and named.ways == plain.ways
+      and named.comparison.original == plain.comparison.original
+  }
+}
+
 // Returns none unless `snapshot` has each node and each edge of `built`, and no others.
 fn read_back(snapshot: Str, built: Heap) -> Heap? {
   saved = (reader.read(Chunks(snapshot)) catch _ { return none }).heap

@@ -36,6 +36,9 @@ pub type Code = u32
 pub const not_public: Code = 0
 
 pub fn Words.code_of(self, text: Str) -> Code {
+  // A code spells out just the text that it was made from.
+  claim if @name_with(result) is some(name) { name.text() == text }
+
   for form in Form.all {
     word = text.strip_prefix(form.before)?.strip_suffix(form.after) else continue
     if @all.position(word) is some(position) { return u32(1 + 3 * position + Int(form)) }
@@ -49,6 +52,8 @@ pub fn form_of(code: Code) -> Form? {
 }
 
 pub fn Words.name_with(self, code: Code) -> Name? {
+  claim if result is some(name) { @all.has(name.word) }
+
   form = try form_of(code)
   Name { word: @all.key_at((Int(code) - 1) / 3), form }
 }
