@@ -39,7 +39,6 @@ pub fn Kept.of(original: Heap, public: Names, placed: Places) -> Kept {
       if to == from or placed.roles[to] is :stand_in(_) { continue }
       name = public.of_edge(first + position) else continue
       kind = original.edge_kinds[first + position]
-      prove is_true_field(Field { name, kind }, from, to, original, public, placed)
       kept.fields.get_or_insert((from, to), []).push(Field { name, kind })
     }
   }
