@@ -4,7 +4,7 @@ Shrinks a private V8 heap snapshot (`.heapsnapshot`, from Node or Chrome) to a s
 contents, which keeps the same suspects for the same reasons. It saves the small snapshot in the same
 format, and prints a comparison of the two that you can send along with it.
 
-    leakshare SNAPSHOT SUSPECT... --out FILE [--ways N]
+    leakshare SNAPSHOT SUSPECT... --out FILE [--ways N] [--public FILE]...
 
 A suspect is an object's id as a viewer shows it, such as `@1234`. SNAPSHOT can be `-` for standard
 input. If it comes through a pipe, FILE has to be new, empty or an earlier output, so that it can't be
@@ -48,9 +48,41 @@ second is an event listener.
       @9  object               40 B
       @2  suspect 1 (object)   96 B
 
-It exits with 1 for a damaged snapshot or a suspect that it can't use, 2 for a wrong command line or
-input that can't be read, and 3 if the output can't be written. A 1.4 GB snapshot with 19 million
-nodes and three suspects took 8 seconds and 1.6 GB of memory on four cores.
+It exits with 1 for a snapshot that's damaged or isn't valid JSON, or a suspect that it can't use, 2
+for a wrong command line or input that can't be read, and 3 if the output can't be written. A 1.4 GB
+snapshot with 19 million nodes and three suspects took 8 seconds and 1.6 GB of memory on four cores.
+On an 840 MB one, `--public` added about a fifth to both.
+
+## Showing the names that are public
+`--public FILE` takes any text, such as a library's source or a list of your own, and can be given
+several times. Each whole run of ASCII letters, digits, `_` and `$` in it is a public word, unless it
+begins with a digit. Case matters.
+
+    tmp/leakshare private.heapsnapshot $suspect --out small.heapsnapshot --ways 2 --public examples/leak.js
+
+The comparison now ends like this, and the small snapshot has the same names.
+
+    Way 2 to suspect 1
+      @3  root (object)                  32 B
+      @6  object EventEmitter           104 B  via bus
+      @7  object                         24 B
+      @8  closure                        56 B  via paid
+      @9  object                         40 B
+      @2  suspect 1 (object Statement)   96 B  via statement
+
+    Public words used (7): EventEmitter Map Statement bus cache paid statement
+
+**Read that last line before you send anything.** A key in your data, such as a payee's name, may also
+be a word in the library's comments, and then it's shown, as the event's name `paid` is here. The line
+has every word that names something in the small snapshot, on a printed way or not. If one shouldn't
+get out, put just the others in a file, and run again with that as the only `--public`.
+
+- An object, closure or native object that's shown singly is named if its whole name is a public word.
+  No other kind is named, and nor is a stand-in or the node called `entry`.
+- A property or context edge between two nodes that are shown singly keeps its name, if that is `WORD`,
+  `#WORD` or `<symbol WORD>` for a public word. Several such names are joined by commas.
+- It exits with 2 and saves nothing if FILE can't be read, is the same file as `--out` or the original,
+  or begins with `{"snapshot"`.
 
 ## What the small snapshot has
 - **Every root,** each as a node of its own.
@@ -60,7 +92,8 @@ nodes and three suspects took 8 seconds and 1.6 GB of memory on four cores.
 - **Stand-ins for everything else.** Objects are merged if the same landmarks hold them, and they
   hold the same landmarks. Each stand-in is named as private to one landmark, shared or garbage.
 
-Strings, class and property names, values, array indexes, ids and source positions are all erased.
+Strings, values, array indexes, ids and source positions are all erased, and so are class and property
+names that you haven't made public.
 **What it does reveal** is the shape of those ways, the kinds of their objects and edges, which of
 V8's own roots a root is, how many objects each stand-in has, and exact sizes. So if a suspect is a
 string or an array, its size gives away roughly how long it is.
@@ -85,21 +118,28 @@ The proofs are about any run that finishes. That a valid snapshot is accepted is
   that weight as its `self_size` (src/writer.stet).
 - Releasing any set of landmarks frees the same suspects and the same number of bytes in both. A
   stand-in is freed exactly if all that it replaces is.
+- Public names don't alter the small heap's nodes, sizes or edges, the ways or the figures.
 
 Which nodes count as roots is only tested. So is finding the ways, and that each single object on
 them is a landmark.
 
 **Proved about privacy,** after the snapshot has been read (src/share.stet, src/main.stet):
 - The small snapshot and the comparison depend only on `--ways`, on which nodes are the suspects,
-  and on the heap's shape: its kinds, sizes and edges, their order in the file, and which nodes are
-  which of V8's own roots. So the original's ids only serve to find the suspects.
+  on the public words and which nodes and edges have them as names, and on the heap's shape: its kinds,
+  sizes and edges, their order in the file, and which nodes are which of V8's own roots. So the
+  original's ids only serve to find the suspects.
+- Each name that's kept is made of a public word, and is the one that the reader gave to that very
+  object, or to an edge between those two nodes. They're all shown singly (src/kept.stet).
 - Nothing else is saved, or printed to standard output, apart from the help. The only file that's
   written is `--out`, and the comparison is printed only once that has been saved.
 
 That leaves the reader, which works out the shape. It's proved to take each row's kind, size, edge
-count and target from the columns for those. Finding those columns, splitting the file into rows and
-putting the heap together are only tested, as is all that it does with strings. The proofs don't
-cover the messages on standard error.
+count and target from the columns for those. It's also proved that a text is only taken for a public
+name that spells just that text (src/words.stet), and that only objects, closures, native objects, and
+property and context edges are given one (src/names.stet). Finding the columns, splitting the file into
+rows and putting the heap together are only tested. So is the rest of what it does with strings, such
+as decoding them and matching them with their nodes and edges. The proofs don't cover the messages on
+standard error.
 
 **Checked on every run,** before anything is saved. If either check fails, it stops without saving.
 - The small snapshot is read back from its bytes, and has to have just the kinds, sizes and edges of
@@ -109,22 +149,28 @@ cover the messages on standard error.
   surviving bytes have to be equal. This collector, and the comparison's wording, are only tested.
 
 **Only tested:**
-- The original's strings say which edges are a WeakMap table's and which roots are V8's own, and
-  change nothing else. Snapshots that differ in all their other contents and their ids give the very
-  same output, byte for byte, even if their strings imitate those names.
+- Without `--public`, the original's strings say which edges are a WeakMap table's and which roots are
+  V8's own, and change nothing else. Snapshots that differ in all their other contents and their ids
+  give the very same output, byte for byte, even if their strings imitate those names.
+- With it, the right words are found in each FILE, and the saved file and the ways have every name
+  that they should, in its place, and no other. The last line has exactly the words used, and a FILE of
+  just those gives the very same output. That's compared with a plain model on generated heaps, and
+  tried on a real snapshot from Node 22.
 - The saved file, read by a plain JSON parser, counts each object once and collects as the original
   does. That's compared with a slow collector on generated heaps. For the suspects, it's also
   compared with a separate collector in Python, on a real snapshot from Node 22.
 - A WeakMap's key retains its value, in real snapshots from Node 22, however long their names are.
 - The result stays small however long the ways are and however they cross, and no stand-in of several
   objects reaches 4 GiB.
-- A truncated or inconsistent snapshot is refused, the original is never replaced, and a crash or a
-  failing disk leaves the old output or the whole new one.
+- A snapshot that's truncated, inconsistent or not valid JSON is refused, and so is a FILE that can't
+  be used. The original is never replaced, and a crash or a failing disk leaves the old output or the
+  whole new one.
 
 The output follows V8's layout, but hasn't been tried in Chrome's DevTools.
 
 ## The code
 src/shrink.stet runs the steps in order: `ways` finds the ways, `outline` picks the landmarks and
-chains, `components`, `signature` and `places` decide what's merged, `small` builds the heap, `writer`
-writes it and `comparison` checks it. `reader` is the only step that sees the original's strings, and
-`share` makes all that's sent on. `reach`, `merging` and src/proofs/ are only for the proofs.
+chains, `components`, `signature` and `places` decide what's merged, `small` builds the heap, `kept`
+picks its names, `writer` writes it and `comparison` checks it. `reader` is the only step that sees the
+original's strings. It looks them up in `words`, and keeps just the public `names`. `share` makes all
+that's sent on. `reach`, `merging` and src/proofs/ are only for the proofs.
