@@ -1,8 +1,9 @@
 # Notes
 
 ## Open questions about the spec
-- **Should the entry be named, if it's an object with a public name?** V8's never is. A word follows
-  a node's kind, and `entry` shows no kind, so it stays `entry` unless it's a suspect.
+- **Should typing a class as a SUSPECT make its name public?** The ticket wants the name in the
+  suspect's row, but that row is in the comparison, which rule 3 keeps free of private names. So the
+  row has the name only if `--public` has made it public, and is otherwise the row that an id gets.
 
 ## Rules that must always hold
 1. Each root reaches a suspect in the small snapshot exactly if it does in the original.
@@ -17,6 +18,8 @@
 7. The line `Public words used` is complete: a FILE of just those words gives the very same output.
 8. Each name that's shown is that very object's or field's name in the original.
 9. Names never alter the nodes, ids, sizes, edges, ways or figures.
+10. Apart from its row and that table's widths, a class name gives just what its object's id would:
+    the same comparison, and the same small snapshot, byte for byte.
 
 ## Other rules
 The owner has settled these:
@@ -29,6 +32,9 @@ The owner has settled these:
 - The result stays exact for any number of suspects. Nothing warns of its size or limits `--ways`.
 - No file maps new ids to old ones, since it would hold original addresses. Suspects are numbered in
   the order given, and a way can be followed back from one in a viewer.
+- The entry stays `entry` unless it's a suspect, even if it's an object with a public name.
+- A class name stands for the lowest id among the nodes of kind `object` that have that whole name,
+  whether or not they survive.
 
 The rest:
 - A collection starts at the entry, and follows every edge but weak ones.
@@ -42,18 +48,19 @@ The rest:
   count as forks. Ways that run together between those share a chain, which counts all their objects.
 - A synthetic root whose name is exactly that of one of V8's own, such as `(Stack roots)`, is named
   for it in our words.
-- A name is matched with the public words after its JSON escapes are decoded.
+- A name is matched with public words and suspects' classes after its JSON escapes are decoded.
 - An edge from an object to itself isn't in the small snapshot, so its name isn't a word that's used.
 - A `--public` FILE needn't be UTF-8, and may be a pipe. It's refused before the snapshot is read.
 - A stand-in is split before it reaches 4 GiB, since viewers keep sizes in 32 bits.
 - New ids count up from 1, so one may equal an original id by chance.
 - A pipe doesn't say what file it's fed from. So if the snapshot comes through one, `--out` has to be
   new, empty, or a small snapshot that this command saved, which rule 6 then doesn't protect.
-- A suspect that's missing, named twice, or whose id belongs to two objects is refused.
+- A suspect that's missing, named twice, or whose id belongs to two objects is refused. That goes for
+  the id that a class stands for too, and then the message gives that id.
 - The members `snapshot`, `nodes`, `edges` and `strings` have to come in that order, as V8 writes
   them. Other members are skipped, but have to be valid JSON too.
 - Valid JSON is UTF-8. An escape for half of a surrogate pair is valid.
 - A node of an unknown type is shown as an engine object. An edge of an unknown type is refused,
   since it may or may not keep its target.
 - A snapshot can have up to 2^30 nodes and 2^30 edges, and less than 2^53 bytes of objects.
-- Messages on standard error may name a suspect's id or a file, but never quote the snapshot.
+- Messages on standard error may name a suspect's id or class or a file, but never quote the snapshot.
