@@ -2,6 +2,7 @@
 import bitset { BitSet }
 import graph { Graph }
 import json
+import ./classes
 import ./heap { EdgeKind, EngineRoot, Heap, Kind, WeakEdge }
 import ./layout { Layout }
 import ./names { Names }
@@ -10,7 +11,12 @@ import ./words { Code, Words }
 
 // The ids are V8's stand-in for addresses. They're kept apart from the heap, to find suspects by.
 // There are names only if there were public words to look for.
-pub data Snapshot { heap: Heap, ids: List<Number>, names: Names? }
+pub data Snapshot {
+  heap: Heap,
+  ids: List<Number>,
+  class_ids: Map<Text, Number>,  // the id that each class stands for, of those that were wanted
+  names: Names?,
+}
 
 pub table Damage | message: LogLine {
   out_of_order   | "it doesn't have snapshot, nodes, edges and strings, once each and in that order"
@@ -53,14 +59,19 @@ type Edges {
 // What the name of a WeakMap pair's edges says about the map's table.
 type Table = with_id(Int) | unnamed
 
-// What the strings say about the heap's structure, and which of them are public names.
+// What the strings say about the heap's structure, and which are public names or wanted classes.
 type Meanings {
   engine_roots: Map<Int, EngineRoot> = Map(),
   weak_map_tables: Map<Int, Table> = Map(),  // by the name of a pair's edges
   codes: List<Code> = [],                    // one for each string, if there are public words
+  classes: Map<Int, Text> = Map(),           // by the string that spells each
 }
 
-pub fn read<S: Iterator of List<u8>>(take source: S, take public: Words? = none) -> Snapshot {
+pub fn read<S: Iterator of List<u8>>(
+  take source: S,
+  take public: Words? = none,
+  wanted_classes: Set<Text> = Set(),
+) -> Snapshot {
   var input = scanner.over(source)
   input.pass('{', "a JSON object")
   find_member(edit input, :snapshot)
@@ -74,7 +85,7 @@ pub fn read<S: Iterator of List<u8>>(take source: S, take public: Words? = none)
   var edges = read_edges(edit input, described, nodes.edge_counts)
   find_next_member(edit input, :strings)
   last_name = max(nodes.last_name, edges.last_name)
-  meanings = read_strings(edit input, nodes.synthetic_by_name, last_name, public)
+  meanings = read_strings(edit input, nodes.synthetic_by_name, last_name, public, wanted_classes)
 
   if has_more_members(edit input) and skip_to_member(edit input) is not none {
     fail Damage.out_of_order
@@ -83,6 +94,7 @@ pub fn read<S: Iterator of List<u8>>(take source: S, take public: Words? = none)
   input.finish()
 
   edges.weaken_weak_maps(meanings.weak_map_tables, nodes)
+  class_ids = classes.lowest_ids(meanings.classes, nodes.kinds, nodes.names, nodes.ids)
   found = Heap {
     kinds: nodes.kinds,
     sizes: nodes.sizes,
@@ -92,9 +104,9 @@ pub fn read<S: Iterator of List<u8>>(take source: S, take public: Words? = none)
     engine_roots: in_node_order(meanings.engine_roots),
   }
 
-  known = take public else return Snapshot { heap: found, ids: nodes.ids, names: none }
+  known = take public else return Snapshot { heap: found, ids: nodes.ids, class_ids, names: none }
   public_names = Names.of(known, meanings.codes, found, nodes.names, edges.names)
-  Snapshot { heap: found, ids: nodes.ids, names: public_names }
+  Snapshot { heap: found, ids: nodes.ids, class_ids, names: public_names }
 }
 
 // They're found in the order of their names, which the heap mustn't remember.
@@ -251,6 +263,7 @@ fn read_strings<S: Iterator of List<u8>>(
   synthetic_by_name: Map<Int, List<Int>>,
   last_name: Int,
   public: Words?,
+  wanted_classes: Set<Text>,
 ) -> Meanings {
   var meanings = Meanings {}, text = List<u8>(), index = 0
   input.list(item => {
@@ -261,7 +274,12 @@ fn read_strings<S: Iterator of List<u8>>(
       for node in named { meanings.engine_roots[node] = root }
     }
 
-    if public is some(known) { meanings.codes.push(code_of(text, known)) }
+    if public is not none or not wanted_classes.is_empty() {
+      with_decoded(text, name => {
+        if public is some(known) { meanings.codes.push(known.code_of(name)) }
+        if wanted_classes.has(name) { meanings.classes[index] = name }
+      })
+    }
 
     index += 1
   })
@@ -271,10 +289,10 @@ fn read_strings<S: Iterator of List<u8>>(
 }
 
 // `written` is a string that the scanner has checked, escapes and all.
-fn code_of(written: [u8], public: Words) -> Code {
+fn with_decoded(written: [u8], use_text: fn(Str)) {
   text = written.utf8() else panic("the scanner checked the encoding")
-  if not text.has('\\') { return public.code_of(text) }
-  public.code_of(json.unquote("\"{text}\"") else panic("the scanner checked the escapes"))
+  if not text.has('\\') { return use_text(text) }
+  use_text(json.unquote("\"{text}\"") else panic("the scanner checked the escapes"))
 }
 
 // V8 gives a WeakMap's value an edge from its key and one from the map's table. Both have a name

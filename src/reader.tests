@@ -91,6 +91,23 @@ test "an edge keeps its own name when the edges before it turn out to be weak" {
   expect public_names(text, "Ann").ends_with("/ - - Ann Ann Ann")
 }
 
+// The id that the class Ann stands for, if the sample's three objects have this name.
+fn id_of_ann(written: Str) -> Int? {
+  text = sample.replace(`Ann \"Lee\"`, written)
+  read(Chunks(text, 7), wanted_classes: Set.of(["Lee", "Ann"])).class_ids.get("Ann")
+}
+
+test id_of_ann {
+  "Ann"           => 5
+  `\u0041n\u006E` => 5
+  "ann"           => none
+  "Anna"          => none
+  "#Ann"          => none
+  "Ann Lee"       => none
+  `\\u0041nn`     => none
+  `Ann\ud800`     => none
+}
+
 // Sketches have few weak and internal edges, which are the ones that a string can affect.
 fn with_many_pairs(take drawn: Sketch) -> Sketch {
   var changed = drawn

@@ -1,0 +1,36 @@
+// Finds the object that a class name stands for.
+import ./heap { Kind }
+import ./scanner { Number }
+
+// Returns the lowest id among each class's objects, and leaves out a class that has none. A node's
+// name is a position among the snapshot's strings, and several of those may spell the same class.
+pub fn lowest_ids(
+  class_by_name: Map<Int, Text>,
+  kinds: [Kind],
+  names: [u32],
+  ids: [Number],
+) -> Map<Text, Number> {
+  var lowest = Map<Text, Number>()
+  if class_by_name.is_empty() { return lowest }
+  for node, kind in kinds {
+    if kind == :object and class_by_name.get(Int(names[node])) is some(class) {
+      edit id = lowest.get_or_insert(class, ids[node])
+      id = min(id, ids[node])
+    }
+  }
+
+  lowest
+}
+
+test "a class stands for its object with the lowest id, whichever string names it" {
+  class_by_name: Map<Int, Text> = Map.of_pairs([(1, "Job"), (2, "Job"), (3, "Pool")])
+  kinds: List<Kind> = [:object, :object, :object, :object]
+  expect lowest_ids(class_by_name, kinds, [0, 1, 2, 1], [1, 101, 99, 103]).entry_list()
+    == [MapEntry { key: "Job", value: 99 }]
+}
+
+test "no other kind of node has a class" {
+  kind = each(Kind.all)
+  found = lowest_ids(Map.of_pairs([(0, "Job")]), [kind, :object], [0, 0], [3, 5])
+  expect found.get("Job") == if kind == :object { 3 } else { 5 }
+}
