@@ -21,13 +21,13 @@ claim before io.write_stdout(_) { io.save returned _ }
 claim never uses files except [files.read, io.save]
 claim never uses Stdout except [io.write_stdout, cli.read, cli.report]
 
-type Suspects = List<suspects.Id> where it.size > 0
+type Suspects = List<suspects.Suspect> where it.size > 0
 
 // Shrinks a V8 heap snapshot to a small one with no contents, which keeps the suspects for the same
 // reasons, and prints a comparison of the two.
 data Options {
   snapshot: cli.FileOrDash,  // a .heapsnapshot file, or - for standard input
-  suspects: Suspects,        // the ids of the objects that may have leaked, such as @1234
+  suspects: Suspects,        // an object that may have leaked, by id (@1234) or class (Statement)
   out: cli.File,             // where to save the small snapshot
   ways: WayLimit = 4,        // how many ways to each suspect to show object by object
   public: List<cli.File>,    // any text whose words may be shown as names
@@ -103,8 +103,9 @@ fn load(options: Options) -> Snapshot {
   source = if opened is some(original) { original.stat() } else { none }
   public = public_words(options, source)
   protect_original(source, options.out.path())
-  file = take opened else return reader.read(io.stdin(), public)
-  reader.read(file.into_reader(), public)
+  classes = suspects.classes(options.suspects)
+  file = take opened else return reader.read(io.stdin(), public, classes)
+  reader.read(file.into_reader(), public, classes)
 }
 
 fn run(options: Options) {

@@ -16,7 +16,7 @@ fn leak() -> Text {
 
 // What an earlier run saved, for another suspect.
 fn earlier() -> Text {
-  share.share(reader.read(Chunks(leak())), [suspects.Id { number: 7003 }], 1).snapshot
+  share.share(reader.read(Chunks(leak())), [:id(suspects.Id { number: 7003 })], 1).snapshot
 }
 
 fn with_tool(scene: fn()) {
@@ -645,5 +645,60 @@ test "just the public names are added, and the words used give the same output" 
 
     write_file("words", used.sorted().join("\n"))
     expect run_command("in {ids} -o again --public words") == ran and read_file("again") == saved
+  })
+}
+
+// Three objects are Statements, and the second has the lowest id. A closure, a string and a native
+// object have that name too, with lower ids. The only Client is a closure.
+fn statements() -> Text {
+  snapshot_of(
+    "9,0,1001,0,1,0,0, 3,2,1003,32,5,0,0, 5,8,1005,64,1,0,0, 2,8,1007,24,0,0,0, "
+      + "8,8,1009,8,0,0,0, 3,10,1011,16,2,0,0, 3,8,1031,72,0,0,0, 3,8,1021,80,1,0,0, "
+      + "3,8,1041,88,0,0,0, 2,12,1023,2000,0,0,0, 3,13,1051,120,2,0,0, 8,16,1053,40,0,0,0, "
+      + "5,17,1055,56,0,0,0",
+    "5,1,7, 2,3,14, 2,4,28, 2,5,35, 2,6,70, 2,7,84, 3,9,21, 1,0,42, 1,1,56, 2,11,63, 2,14,49, "
+      + "2,15,77",
+    `"", "1", "global", "make", "handle", "all", "pool", "open", "Statement", "name", `
+      + `"Statements", "payee", "Ann Lee, GB29NWBK", "Pool", "last", "socket", "Socket", "Client"`,
+  )
+}
+
+test "a class that isn't public gives just what its object's id does, and so isn't revealed"
+    with scenarios {
+  (source, public) = (each("in", "-"), each("", " --public words"))
+  with_tool(() => {
+    write_file("in", statements())
+    write_file("words", "statement Statements pool last")
+    by_id = run_command("in @1041 @1051 @1021 -o out{public}")
+    by_class = run_command("{source} @1041 Pool Statement -o new{public}", input: statements())
+    expect by_id.exit_code == 0 and by_class == by_id and read_file("new") == read_file("out")
+  })
+}
+
+test "a class that can't be used is refused, and nothing is saved" with scenarios {
+  with_tool(() => {
+    write_file("in", statements())
+    write_file("words", "Pool Client statement Statement")
+    for (named, message) in [
+      ("Pool Client", "the snapshot has no object of class Client"),
+      ("Socket", "the snapshot has no object of class Socket"),
+      ("statement", "the snapshot has no object of class statement"),
+      ("State", "the snapshot has no object of class State"),
+      ("@1021 Statement", "@1021 is named twice"),
+      ("Statement Statement", "@1021 is named twice"),
+    ] {
+      expect run_command("in {named} -o out --public words") == failure(1, message)
+    }
+
+    expect run_command("- Statement -o out", input: statements().replace(",1023,", ",1021,"))
+      == failure(1, "the snapshot has more than one object @1021")
+    for named in ["@Statement", "9lives"] {
+      expect run_command("in {named} -o out --public words") == failure(
+        2,
+        "SUSPECT must be an object's id or a class name, such as @1234 or Statement (see --help)",
+      )
+    }
+
+    expect read_file("out") == earlier()
   })
 }

@@ -3,20 +3,23 @@ import ./heap { Heap }
 import ./reader { Snapshot }
 import ./report
 import ./shrink
-import ./suspects { Id }
+import ./suspects { Suspect }
 import ./ways { WayLimit }
 
 pub data Shared { snapshot: Text, comparison: Text }
 
-pub fn share(private: Snapshot, named: [Id], way_limit: WayLimit) -> Shared uses nothing {
-  spec made =
-    shrink.shrink(private.heap, suspects.find(private.ids, named), way_limit, private.names)
+fn nodes_of(private: Snapshot, named: [Suspect]) -> List<Int> {
+  suspects.find(private.ids, suspects.ids_of(named, private.class_ids))
+}
+
+pub fn share(private: Snapshot, named: [Suspect], way_limit: WayLimit) -> Shared uses nothing {
+  spec made = shrink.shrink(private.heap, nodes_of(private, named), way_limit, private.names)
   claim if succeeds {
     result.snapshot == made.snapshot
       and result.comparison == report.write(made, private.names is not none)
   }
 
-  shrunk = shrink.shrink(private.heap, suspects.find(private.ids, named), way_limit, private.names)
+  shrunk = shrink.shrink(private.heap, nodes_of(private, named), way_limit, private.names)
   comparison = report.write(shrunk, lists_words: private.names is not none)
   Shared { comparison, snapshot: shrunk.snapshot }
 }
@@ -36,15 +39,15 @@ spec fn have_same_shape(first: Heap, second: Heap) -> Bool {
 // the very same output, whatever their ids and whatever else the reader kept.
 pub proof fn only_the_shape_and_public_names_are_shared(
   first: Snapshot,
-  first_named: [Id],
+  first_named: [Suspect],
   second: Snapshot,
-  second_named: [Id],
+  second_named: [Suspect],
   way_limit: WayLimit,
 ) {
   require have_same_shape(first.heap, second.heap) and identical(first.names, second.names)
   claim if share(first, first_named, way_limit) returns one
       and share(second, second_named, way_limit) returns other
-      and suspects.find(first.ids, first_named) == suspects.find(second.ids, second_named) {
+      and nodes_of(first, first_named) == nodes_of(second, second_named) {
     one == other
   }
 }

@@ -1,29 +1,53 @@
-// Finds the suspects, which the user names by their ids in the original.
+// Finds the suspects, which the user names by their ids or their classes in the original.
 import ./scanner { Number }
+import ./words { is_word }
 
-// An id as a viewer shows it, such as @1234. The @ can be left out.
 pub data Id { number: Int }
 
-Id is Shown {
-  fn text(self) -> Text { "@{@number}" }
+// An id is given as a viewer shows it, such as @1234. The @ can be left out.
+pub type Suspect = id(Id) | class(Text)
+
+Suspect is Shown {
+  fn text(self) -> Text {
+    match self {
+      :id(id) => "@{id.number}"
+      :class(name) => name
+    }
+  }
 }
 
-pub Id is FromText {
-  misfit = "must be an object's id, such as @1234"
+pub Suspect is FromText {
+  misfit = "must be an object's id or a class name, such as @1234 or Statement"
 
-  fn read(text: Str) -> Id? { Id { number: try text.trim_prefix("@").parse_digits(10) } }
+  fn read(text: Str) -> Suspect? {
+    if is_word(text) { return :class(text) }
+    :id(Id { number: try text.trim_prefix("@").parse_digits(10) })
+  }
 }
 
-pub type BadSuspect = missing(Int) | ambiguous(Int) | repeated(Int)
+pub type BadSuspect = missing(Int) | missing_class(Text) | ambiguous(Int) | repeated(Int)
 
 BadSuspect is Shown {
   fn text(self) -> LogLine {
     match self {
       :missing(id) => "the snapshot has no object @{id}"
+      :missing_class(name) => "the snapshot has no object of class {name}"
       :ambiguous(id) => "the snapshot has more than one object @{id}"
       :repeated(id) => "@{id} is named twice"
     }
   }
+}
+
+pub fn classes(named: [Suspect]) -> Set<Text> {
+  Set.of(named.filter_map(suspect => if suspect is :class(name) { name } else { none }))
+}
+
+// Returns each suspect's id, given the one that each class stands for.
+pub fn ids_of(named: [Suspect], class_ids: Map<Text, Number>) -> List<Id> {
+  named.map(suspect => match suspect {
+    :id(id) => id
+    :class(name) => Id { number: class_ids.get(name) else fail BadSuspect.missing_class(name) }
+  })
 }
 
 // Returns each suspect's node, given the id of every node.
@@ -45,6 +69,17 @@ pub fn find(ids: [Number], suspects: [Id]) -> List<Int> {
   }
 
   nodes
+}
+
+test "a suspect is an id or a class name" {
+  expect Suspect.read(each("@12", "12")) == :id(Id { number: 12 })
+  name = each("Statement", "$Job_2", "_", "$", "x9")
+  expect Suspect.read(name) == :class(name)
+}
+
+test "nothing else is a suspect" {
+  text = each("", "@", "9lives", "@Statement", "#job", "Pool Client", "a.b", "Café", "Pool\n")
+  expect Suspect.read(text) is none
 }
 
 test "a suspect has to be exactly one object" {

@@ -18,6 +18,11 @@ pub fn Words.add_those_in(edit self, text: [u8]) {
   }
 }
 
+// Whether all of `text` is one word.
+pub fn is_word(text: Str) -> Bool {
+  not text.is_empty() and not text[0].is_digit() and text.skip(0, word_bytes) == text.size
+}
+
 // The ways that V8 writes a field's name around a word.
 pub table Form | before: Str | after: Str {
   private      | "#"         | ""
