@@ -24,7 +24,8 @@ claim never uses Stdout except [io.write_stdout, cli.read, cli.report]
 type Suspects = List<suspects.Suspect> where it.size > 0
 
 // Shrinks a V8 heap snapshot to a small one with no contents, which keeps the suspects for the same
-// reasons, and prints a comparison of the two.
+// reasons, and prints a comparison of the two. A class stands for its object with the lowest id,
+// and the comparison names the class only if it's a --public word.
 data Options {
   snapshot: cli.FileOrDash,  // a .heapsnapshot file, or - for standard input
   suspects: Suspects,        // an object that may have leaked, by id (@1234) or class (Statement)

@@ -702,3 +702,119 @@ test "a class that can't be used is refused, and nothing is saved" with scenario
     expect read_file("out") == earlier()
   })
 }
+
+test "a class stands for its object with the lowest id, and is named in its row" with scenarios {
+  expected = """
+    Collecting either snapshot treats the suspects alike. Each @id is the small snapshot's.
+
+                               original     small
+    Nodes                            13         7
+    Bytes                         2,600     2,600
+    Bytes that survive            2,600     2,600
+    Suspect 1 (@2, Statement)  survives  survives
+      bytes that it retains       2,080     2,080
+      roots that reach it             2         2
+
+    Suspects that each root reaches
+      original  small  roots
+      1         1      @1 @3
+
+    Way 1 to suspect 1
+      @3  root (object)                  32 B
+      @4  object Pool                   120 B  via pool
+      @2  suspect 1 (object Statement)   80 B  via last
+
+    Public words used (4): Pool Statement last pool
+
+    """
+  with_tool(() => {
+    write_file("in", statements())
+    write_file("words", "Statement Pool pool last\n")
+    expect run_command("in Statement -o out --public words") == CommandResult { stdout: expected }
+  })
+}
+
+test "ids and classes can be mixed, and only a class is named in its row" with scenarios {
+  expected = """
+    Collecting either snapshot treats the suspects alike. Each @id is the small snapshot's.
+
+                             original     small
+    Nodes                          13         8
+    Bytes                       2,600     2,600
+    Bytes that survive          2,600     2,600
+    Suspect 1 (@2)           survives  survives
+      bytes that it retains        88        88
+      roots that reach it           2         2
+    Suspect 2 (@3, Pool)     survives  survives
+      bytes that it retains     2,240     2,240
+      roots that reach it           2         2
+    Suspect 3 (@4)           survives  survives
+      bytes that it retains        72        72
+      roots that reach it           2         2
+
+    Suspects that each root reaches
+      original  small    roots
+      1, 2, 3   1, 2, 3  @1 @5
+
+    Way 1 to suspect 1
+      @5  root (object)                 32 B
+      @6  object                        16 B
+      @2  suspect 1 (object Statement)  88 B
+
+    Way 1 to suspect 2
+      @5  root (object)             32 B
+      @3  suspect 2 (object Pool)  120 B  via pool
+
+    Way 1 to suspect 3
+      @5  root (object)                 32 B
+      @6  object                        16 B
+      @4  suspect 3 (object Statement)  72 B
+
+    Public words used (3): Pool Statement pool
+
+    """
+  with_tool(() => {
+    write_file("words", "Statement Pool pool\n")
+    expect run_command("- @1041 Pool 1031 -o out --public words", input: statements())
+      == CommandResult { stdout: expected }
+  })
+}
+
+test "a class may stand for an object that doesn't survive" with scenarios {
+  original = snapshot_of(
+    "9,0,1,0,1,0,0, 3,2,3,32,1,0,0, 3,4,101,48,0,0,0, 3,4,99,40,0,0,0, 3,5,7,24,2,0,0",
+    "5,1,7, 2,3,28, 2,6,14, 6,7,21",
+    `"", "1", "global", "queue", "$Job_2", "Queue", "head", "old"`,
+  )
+  expected = """
+    Collecting either snapshot treats the suspects alike. Each @id is the small snapshot's.
+
+                              original      small
+    Nodes                            5          5
+    Bytes                          144        144
+    Bytes that survive             104        104
+    Suspect 1 (@2, $Job_2)   collected  collected
+      bytes that it retains          0          0
+      roots that reach it            0          0
+    Suspect 2 (@3, Queue)     survives   survives
+      bytes that it retains         72         72
+      roots that reach it            2          2
+
+    Suspects that each root reaches
+      original  small  roots
+      2         2      @1 @4
+
+    Way 1 to suspect 2
+      @4  root (object)             32 B
+      @3  suspect 2 (object Queue)  24 B
+
+    Public words used (2): $Job_2 Queue
+
+    """
+  with_tool(() => {
+    write_file("in", original)
+    write_file("words", "$Job_2 Queue head\n")
+    expect run_command("in $Job_2 Queue -o out --public words")
+      == CommandResult { stdout: expected }
+  })
+}

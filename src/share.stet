@@ -12,15 +12,17 @@ fn nodes_of(private: Snapshot, named: [Suspect]) -> List<Int> {
   suspects.find(private.ids, suspects.ids_of(named, private.class_ids))
 }
 
+fn is_by_class(named: [Suspect]) -> List<Bool> { named.map(suspect => suspect is :class(_)) }
+
 pub fn share(private: Snapshot, named: [Suspect], way_limit: WayLimit) -> Shared uses nothing {
   spec made = shrink.shrink(private.heap, nodes_of(private, named), way_limit, private.names)
   claim if succeeds {
     result.snapshot == made.snapshot
-      and result.comparison == report.write(made, private.names is not none)
+      and result.comparison == report.write(made, is_by_class(named), private.names is not none)
   }
 
   shrunk = shrink.shrink(private.heap, nodes_of(private, named), way_limit, private.names)
-  comparison = report.write(shrunk, lists_words: private.names is not none)
+  comparison = report.write(shrunk, is_by_class(named), lists_words: private.names is not none)
   Shared { comparison, snapshot: shrunk.snapshot }
 }
 
@@ -36,7 +38,8 @@ spec fn have_same_shape(first: Heap, second: Heap) -> Bool {
 }
 
 // Two snapshots of the same shape, with the same public names and the same nodes as suspects, give
-// the very same output, whatever their ids and whatever else the reader kept.
+// the very same output, whatever their ids, their suspects' classes and whatever else the reader
+// kept. Only a public name can show which suspects were given by class.
 pub proof fn only_the_shape_and_public_names_are_shared(
   first: Snapshot,
   first_named: [Suspect],
@@ -48,6 +51,9 @@ pub proof fn only_the_shape_and_public_names_are_shared(
   claim if share(first, first_named, way_limit) returns one
       and share(second, second_named, way_limit) returns other
       and nodes_of(first, first_named) == nodes_of(second, second_named) {
-    one == other
+    one.snapshot == other.snapshot
+      and if first.names is none or is_by_class(first_named) == is_by_class(second_named) {
+        one.comparison == other.comparison
+      }
   }
 }
