@@ -512,13 +512,14 @@ fn named_at_random(seed: u64) -> Saved {
   }
 }
 
-// Node n has the id n.
-fn Saved.text(self) -> Text {
+// Node n has the id n ^ id_mask.
+fn Saved.text(self, id_mask: Int = 0) -> Text {
   position = Map.of(spellings, text => (text, spellings.find(text) else 0))
   var nodes = List<Text>(), edges = List<Text>()
   for node, kind in @drawn.kinds {
     count = @drawn.links.count(link => link.from == node)
-    nodes.push("{Int(kind)},{position[@names[node]]},{node},{@drawn.sizes[node]},{count},0,0")
+    id = node ^ id_mask
+    nodes.push("{Int(kind)},{position[@names[node]]},{id},{@drawn.sizes[node]},{count},0,0")
   }
 
   for at, link in @drawn.links {
@@ -816,5 +817,60 @@ test "a class may stand for an object that doesn't survive" with scenarios {
     write_file("words", "$Job_2 Queue head\n")
     expect run_command("in $Job_2 Queue -o out --public words")
       == CommandResult { stdout: expected }
+  })
+}
+
+// A comparison's first table with one space between columns, and then all that follows it.
+fn cut_after_totals(comparison: Str) -> (List<Text>, Str) {
+  at = comparison.find_bytes("\nSuspects that each root") else panic("no second table")
+  (comparison[..at].lines().map(line => line.words().list().join(" ")), comparison[at..])
+}
+
+test "a class gives what the lowest id of its objects does, but for a public name in its row" (
+  seed: u64,
+) with scenarios {
+  original = named_at_random(seed)
+  var rng = random.new(~seed), classes: List<Text> = ["Pool", "head", "Z", "$a_1", "Ann", "pool"]
+  id_mask = rng.below(64)
+  public = classes.filter(_ => rng.below(3) > 0)
+  rng.shuffle(edit classes)
+  with_tool(() => {
+    write_file("in", original.text(id_mask))
+    write_file("words", public.join(" "))
+    var named = List<Text>(), ids = List<Text>()
+    for class in classes {
+      var members = List<Int>()
+      for node, kind in original.drawn.kinds {
+        if kind == :object and original.names[node] == class { members.push(node ^ id_mask) }
+      }
+
+      if members.min() is some(id) {
+        ids.push("@{id}")
+        named.push(if rng.below(4) > 0 { class } else { "@{id}" })
+      } else {
+        ran = run_command("in {class} -o new --public words")
+        expect ran.exit_code == 1 and ran.stderr.contains(class) and read_file("new") is none
+      }
+    }
+
+    if ids.is_empty() { return }
+    by_id = run_command("in {ids.join(" ")} -o out --public words")
+    ran = run_command("in {named.join(" ")} -o new --public words")
+    expect read_file("new") == read_file("out")
+
+    (id_rows, id_rest) = cut_after_totals(by_id.stdout)
+    var expected = copy id_rows
+    for position, name in named {
+      if not public.has(name) { continue }
+      edit row = expected.first_where(line => line.starts_with("Suspect {position + 1} ("))
+        else panic("no row")
+      row = row.replace(")", ", {name})")
+    }
+
+    (rows, rest) = cut_after_totals(ran.stdout)
+    expect rows == expected and rest == id_rest
+
+    write_file("words", rest.cut_last(':').1 else panic("no words used"))
+    expect run_command("in {named.join(" ")} -o again --public words") == ran
   })
 }

@@ -37,3 +37,10 @@ with open("words", "w") as file:
 command += ["--public", "words"]
 report = subprocess.run(command, input=snapshot, check=True, capture_output=True, text=True).stdout
 assert report.endswith("Public words used (1): Cell\n") and report.count("object Cell") == 8, report
+
+# All two million objects are Cells, and the class stands for the first.
+command[2] = "Cell"
+report = subprocess.run(command, input=snapshot, check=True, capture_output=True, text=True).stdout
+retained = f"{COUNT * SIZE:,}"
+row = f"Suspect 1 (@2, Cell) survives survives bytes that it retains {retained} {retained}"
+assert row in " ".join(report.split()), report

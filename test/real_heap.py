@@ -121,3 +121,15 @@ named = Heap("named")
 assert (named.kinds, named.ids, named.sizes, named.holds) == (small.kinds, small.ids, small.sizes, small.holds)
 for secret in ["Payee", "cents", "Royalty", "notes"]:
     assert secret not in printed + saved, secret
+
+
+# The class's own closure and its name are called Statement too, but don't count. Typing the name
+# doesn't make it public.
+def run_for(suspect):
+    command = [os.environ["PROGRAM"], "private.heapsnapshot", suspect, "-o", "one"]
+    printed = subprocess.run(command, check=True, capture_output=True, text=True).stdout
+    with open("one") as file:
+        return printed, file.read()
+
+
+assert run_for("Statement") == run_for(f"@{min(original.ids[node] for node in suspects)}")
