@@ -10,6 +10,20 @@ pub fn lowest_ids(
   names: [u32],
   ids: [Number],
 ) -> Map<Text, Number> {
+  // Each id is that of an object of its class.
+  claim every class, id in result {
+    any node in 0..kinds.size {
+      class_of(node, class_by_name, kinds, names) == class and ids.get(node) == id
+    }
+  }
+
+  // No object of a class is overlooked, or has a lower id.
+  claim every node in 0..kinds.size {
+    if class_of(node, class_by_name, kinds, names) is some(class) {
+      result.get(class) is some(id) and ids.get(node) is some(own_id) and id <= own_id
+    }
+  }
+
   var lowest = Map<Text, Number>()
   if class_by_name.is_empty() { return lowest }
   for node, kind in kinds {
@@ -20,6 +34,11 @@ pub fn lowest_ids(
   }
 
   lowest
+}
+
+spec fn class_of(node: Int, class_by_name: Map<Int, Text>, kinds: [Kind], names: [u32]) -> Text? {
+  if kinds.get(node) != :object { return none }
+  class_by_name.get(Int(try names.get(node)))
 }
 
 test "a class stands for its object with the lowest id, whichever string names it" {

@@ -5,11 +5,11 @@ import ./labels { id_of, name_of }
 import ./shrink { Shrunk }
 import ./ways { Way }
 
-// `is_by_class` says how each suspect was given.
-pub fn write(shrunk: Shrunk, is_by_class: [Bool], lists_words: Bool) -> Text {
+// `classes` has the class to show for each suspect, if any.
+pub fn write(shrunk: Shrunk, classes: [Text?], lists_words: Bool) -> Text {
   var sections: List<Text> = [
     "Collecting either snapshot treats the suspects alike. Each @id is the small snapshot's.\n",
-    totals(shrunk, is_by_class),
+    totals(shrunk, classes),
     reachability(shrunk),
   ]
 
@@ -32,7 +32,7 @@ fn row(title: Str, original: Int, small: Int) -> List<Text> {
   [title, original.with_commas(), small.with_commas()]
 }
 
-fn totals(shrunk: Shrunk, is_by_class: [Bool]) -> Text {
+fn totals(shrunk: Shrunk, classes: [Text?]) -> Text {
   original = shrunk.comparison.original
   small = shrunk.comparison.small
   var rows: List<List<Text>> = [
@@ -45,22 +45,13 @@ fn totals(shrunk: Shrunk, is_by_class: [Bool]) -> Text {
   for position, place in shrunk.suspects {
     before = original.fates[position]
     after = small.fates[position]
-    title = "Suspect {position + 1} ({identity(shrunk, place, is_by_class[position])})"
-    rows.push([title, verdict(before), verdict(after)])
+    class: Text = if classes[position] is some(name) { ", {name}" } else { "" }
+    rows.push(["Suspect {position + 1} (@{id_of(place)}{class})", verdict(before), verdict(after)])
     rows.push(row("  bytes that it retains", before.retained_bytes, after.retained_bytes))
     rows.push(row("  roots that reach it", root_count(before), root_count(after)))
   }
 
   format_table(rows, [:left, :right, :right])
-}
-
-// The comparison is sent on, so a class is taken from the public names, and not as it was typed.
-fn identity(shrunk: Shrunk, place: Int, is_by_class: Bool) -> Text {
-  if is_by_class and shrunk.names.objects.get(place) is some(class) {
-    return "@{id_of(place)}, {class.word}"
-  }
-
-  "@{id_of(place)}"
 }
 
 fn verdict(fate: Fate) -> Text {

@@ -2,7 +2,7 @@
 import ./heap { Heap }
 import ./reader { Snapshot }
 import ./report
-import ./shrink
+import ./shrink { Shrunk }
 import ./suspects { Suspect }
 import ./ways { WayLimit }
 
@@ -14,15 +14,28 @@ fn nodes_of(private: Snapshot, named: [Suspect]) -> List<Int> {
 
 fn is_by_class(named: [Suspect]) -> List<Bool> { named.map(suspect => suspect is :class(_)) }
 
+// The comparison is sent on, so a class is taken from the public names, and not as it was typed.
+fn classes_shown(shrunk: Shrunk, by_class: [Bool]) -> List<Text?> {
+  List.filled_by(shrunk.suspects.size, position => {
+    if by_class[position] {
+      shrunk.names.objects.get(shrunk.suspects[position])?.word
+    } else {
+      none
+    }
+  })
+}
+
 pub fn share(private: Snapshot, named: [Suspect], way_limit: WayLimit) -> Shared uses nothing {
   spec made = shrink.shrink(private.heap, nodes_of(private, named), way_limit, private.names)
   claim if succeeds {
     result.snapshot == made.snapshot
-      and result.comparison == report.write(made, is_by_class(named), private.names is not none)
+      and result.comparison
+        == report.write(made, classes_shown(made, is_by_class(named)), private.names is not none)
   }
 
   shrunk = shrink.shrink(private.heap, nodes_of(private, named), way_limit, private.names)
-  comparison = report.write(shrunk, is_by_class(named), lists_words: private.names is not none)
+  classes = classes_shown(shrunk, is_by_class(named))
+  comparison = report.write(shrunk, classes, lists_words: private.names is not none)
   Shared { comparison, snapshot: shrunk.snapshot }
 }
 

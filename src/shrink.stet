@@ -72,6 +72,7 @@ pub fn shrink(
     }
   }
 
+  claim if public is none { result.names.objects.is_empty() }
   claim result.snapshot == writer.write(result.small, result.names)
 
   // The bytes to share read back as that very heap. This holds because each call checks it.

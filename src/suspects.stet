@@ -44,6 +44,17 @@ pub fn classes(named: [Suspect]) -> Set<Text> {
 
 // Returns each suspect's id, given the one that each class stands for.
 pub fn ids_of(named: [Suspect], class_ids: Map<Text, Number>) -> List<Id> {
+  // The order is kept, and nothing is refused but a class that has no object.
+  claim fails == named.any(suspect => suspect is :class(name) and not class_ids.has(name))
+  claim if succeeds {
+    result.size == named.size and every position, suspect in named {
+      match suspect {
+        :id(id) => result[position] == id
+        :class(name) => class_ids.get(name) == result[position].number
+      }
+    }
+  }
+
   named.map(suspect => match suspect {
     :id(id) => id
     :class(name) => Id { number: class_ids.get(name) else fail BadSuspect.missing_class(name) }
