@@ -6,9 +6,9 @@ format, and prints a comparison of the two that you can send along with it.
 
     leakshare SNAPSHOT SUSPECT... --out FILE [--ways N] [--public FILE]...
 
-A suspect is an object's id as a viewer shows it, such as `@1234`. SNAPSHOT can be `-` for standard
-input. If it comes through a pipe, FILE has to be new, empty or an earlier output, so that it can't be
-the original.
+A suspect is an object's id as a viewer shows it, such as `@1234`, or a class name, such as
+`Statement`. SNAPSHOT can be `-` for standard input. If it comes through a pipe, FILE has to be new,
+empty or an earlier output, so that it can't be the original.
 
 To build it, and try it on a leak that Node makes:
 
@@ -84,6 +84,19 @@ get out, put just the others in a file, and run again with that as the only `--p
 - It exits with 2 and saves nothing if FILE can't be read, is the same file as `--out` or the original,
   or begins with `{"snapshot"`.
 
+## Naming a suspect by its class
+    tmp/leakshare private.heapsnapshot Statement --out small.heapsnapshot --public examples/leak.js
+
+A class name is ASCII letters, digits, `_` and `$`, and doesn't begin with a digit. It stands for the
+object with the lowest id among those whose kind is `object` and whose whole name is that, whether or
+not it survives. Case matters, and a closure, native object or string of that name doesn't count. Ids
+and classes can be mixed. It exits with 1 and saves nothing if no object has the class, or if two
+suspects are the same object.
+
+The output is what that object's id would give, except that its row in the first table has the class:
+`Suspect 1 (@2, Statement)`. **The row has the class only if it's a public word,** since the comparison
+is for sending on. Typing a name as a suspect doesn't make it public.
+
 ## What the small snapshot has
 - **Every root,** each as a node of its own.
 - **The landmarks:** the suspects, and the objects on up to `--ways` ways to each (4 by default).
@@ -101,6 +114,9 @@ string or an array, its size gives away roughly how long it is.
 ## Limits
 - **A WeakMap's value counts as kept by its key alone.** So a suspect that owns a WeakMap isn't
   credited with its values, though releasing it would free them.
+- **A class that others extend may stand for a prototype.** V8 gives a subclass's prototype the name of
+  the class that it extends, and its id can be the lowest. With `prototype` as a public word, the way
+  to such a suspect ends `via prototype`. Name the subclass then, or give an id.
 - **A viewer's retained sizes are only right for landmarks.** Other roots share their stand-ins.
 - **It's meant for a few suspects and ways.** Suspects that share objects need a stand-in for each
   combination of them: 10 caches of the same 300,000 records gave 130 KB, but 20 gave 43 MB. Memory
@@ -123,11 +139,16 @@ The proofs are about any run that finishes. That a valid snapshot is accepted is
 Which nodes count as roots is only tested. So is finding the ways, and that each single object on
 them is a landmark.
 
+**Proved about a class name** (src/classes.stet, src/suspects.stet): it stands for the lowest id among
+the nodes of kind `object` that the reader matched with it, and only has no id if there are none.
+Matching the name with the snapshot's strings is only tested.
+
 **Proved about privacy,** after the snapshot has been read (src/share.stet, src/main.stet):
 - The small snapshot and the comparison depend only on `--ways`, on which nodes are the suspects,
   on the public words and which nodes and edges have them as names, and on the heap's shape: its kinds,
   sizes and edges, their order in the file, and which nodes are which of V8's own roots. So the
-  original's ids only serve to find the suspects.
+  original's ids, and the classes that you type, only serve to find the suspects. With `--public`, the
+  comparison may also depend on which suspects were given by class.
 - Each name that's kept is made of a public word, and is the one that the reader gave to that very
   object, or to an edge between those two nodes. They're all shown singly (src/kept.stet).
 - Nothing else is saved, or printed to standard output, apart from the help. The only file that's
@@ -149,13 +170,15 @@ standard error.
   surviving bytes have to be equal. This collector, and the comparison's wording, are only tested.
 
 **Only tested:**
-- Without `--public`, the original's strings say which edges are a WeakMap table's and which roots are
-  V8's own, and change nothing else. Snapshots that differ in all their other contents and their ids
-  give the very same output, byte for byte, even if their strings imitate those names.
-- With it, the right words are found in each FILE, and the saved file and the ways have every name
-  that they should, in its place, and no other. The last line has exactly the words used, and a FILE of
-  just those gives the very same output. That's compared with a plain model on generated heaps, and
-  tried on a real snapshot from Node 22.
+- With ids alone and no `--public`, the original's strings say which edges are a WeakMap table's and
+  which roots are V8's own, and change nothing else. Snapshots that differ in all their other contents
+  and their ids give the very same output, byte for byte, even if their strings imitate those names.
+- With `--public`, the right words are found in each FILE, and the saved file and the ways have every
+  name that they should, in its place, and no other. The last line has exactly the words used, and a
+  FILE of just those gives the very same output. That's compared with a plain model on generated heaps,
+  and tried on a real snapshot from Node 22.
+- A class name gives the output that its object's id does, but for the name in its row if that's
+  public. That's compared with a plain model on generated heaps, and tried on a real snapshot.
 - The saved file, read by a plain JSON parser, counts each object once and collects as the original
   does. That's compared with a slow collector on generated heaps. For the suspects, it's also
   compared with a separate collector in Python, on a real snapshot from Node 22.
@@ -172,5 +195,6 @@ The output follows V8's layout, but hasn't been tried in Chrome's DevTools.
 src/shrink.stet runs the steps in order: `ways` finds the ways, `outline` picks the landmarks and
 chains, `components`, `signature` and `places` decide what's merged, `small` builds the heap, `kept`
 picks its names, `writer` writes it and `comparison` checks it. `reader` is the only step that sees the
-original's strings. It looks them up in `words`, and keeps just the public `names`. `share` makes all
-that's sent on. `reach`, `merging` and src/proofs/ are only for the proofs.
+original's strings. It looks them up in `words`, and keeps just the public `names`, and the id that
+`classes` finds for each class that you typed. `share` makes all that's sent on. `reach`, `merging` and
+src/proofs/ are only for the proofs.
