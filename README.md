@@ -126,41 +126,46 @@ string or an array, its size gives away roughly how long it is.
 ## How sure it is
 The proofs are about any run that finishes. That a valid snapshot is accepted is only tested.
 
-**Proved, from the heap that was read to the small heap that's built** (src/shrink.stet):
+**Proved about shrinking,** from the heap that was read to the small one that's built (src/shrink.stet):
 - Every root and every suspect has a node to itself.
 - Each root reaches a suspect in the small heap exactly if it does in the original.
-- Each node weighs exactly what the nodes that it replaces weigh, each original node counts toward
-  just one, and the totals are equal. The list of nodes in the saved text has one row for each, with
-  that weight as its `self_size` (src/writer.stet).
+- Each original node counts toward just one small node, which weighs exactly what it replaces. So the
+  totals are equal. The saved text has a row for each small node, with that weight (src/writer.stet).
 - Releasing any set of landmarks frees the same suspects and the same number of bytes in both. A
   stand-in is freed exactly if all that it replaces is.
 - Public names don't alter the small heap's nodes, sizes or edges, the ways or the figures.
 
-Which nodes count as roots is only tested. So is finding the ways, and that each single object on
-them is a landmark.
+Nothing is proved about how small the result is. Finding the roots and the ways is only tested, and so
+is that each object shown singly on a way is a landmark. So are the nodes' labels, such as `suspect 2`,
+`private to @4` and `garbage`.
 
 **Proved about a class name** (src/classes.stet, src/suspects.stet): it stands for the lowest id among
-the nodes of kind `object` that the reader matched with it, and only has no id if there are none.
-Matching the name with the snapshot's strings is only tested.
+the nodes of kind `object` that the reader matched with it. It's reported missing only if there are none.
 
 **Proved about privacy,** after the snapshot has been read (src/share.stet, src/main.stet):
-- The small snapshot and the comparison depend only on `--ways`, on which nodes are the suspects,
-  on the public words and which nodes and edges have them as names, and on the heap's shape: its kinds,
-  sizes and edges, their order in the file, and which nodes are which of V8's own roots. So the
-  original's ids, and the classes that you type, only serve to find the suspects. With `--public`, the
-  comparison may also depend on which suspects were given by class.
-- Each name that's kept is made of a public word, and is the one that the reader gave to that very
-  object, or to an edge between those two nodes. They're all shown singly (src/kept.stet).
-- Nothing else is saved, or printed to standard output, apart from the help. The only file that's
-  written is `--out`, and the comparison is printed only once that has been saved.
+- The small snapshot and the comparison depend on nothing but:
+  - the heap's shape: its kinds, sizes and edges, their order in the file, and which nodes are which
+    of V8's own roots
+  - `--ways`, and which nodes are the suspects
+  - with `--public`: the public words, which nodes and edges have them as names, and, for the
+    comparison alone, which suspects were given by class.
 
-That leaves the reader, which works out the shape. It's proved to take each row's kind, size, edge
-count and target from the columns for those. It's also proved that a text is only taken for a public
-name that spells just that text (src/words.stet), and that only objects, closures, native objects, and
-property and context edges are given one (src/names.stet). Finding the columns, splitting the file into
-rows and putting the heap together are only tested. So is the rest of what it does with strings, such
-as decoding them and matching them with their nodes and edges. The proofs don't cover the messages on
-standard error.
+  So the original's ids, and the classes that you type, only serve to find the suspects.
+- Each name that's picked to be shown is made of a public word, and is the one that the reader gave to
+  that very object or edge. That object, or each end of that edge, is shown singly (src/kept.stet).
+  Writing the name in the right place is only tested.
+- Nothing but the small snapshot is saved, and only to `--out`. Nothing but the comparison or the help
+  goes to standard output, and the comparison is printed only once the snapshot has been saved. The
+  proofs don't cover the messages on standard error.
+
+**All of that relies on the reader, which is only partly proved.** These parts are:
+- It takes a node's kind, size and edge count, and an edge's kind and target, from the columns for those.
+- A string is only taken for a public name if it's spelled exactly so (src/words.stet).
+- Only objects, closures, native objects, and property and context edges get a name (src/names.stet).
+
+The rest of it is only tested: finding the columns and rows, reading the ids, putting the heap together
+and knowing a WeakMap's edges. So is decoding the strings, and matching them with their nodes and
+edges and with the classes that you type.
 
 **Checked on every run,** before anything is saved. If either check fails, it stops without saving.
 - The small snapshot is read back from its bytes, and has to have just the kinds, sizes and edges of
