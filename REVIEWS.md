@@ -74,3 +74,65 @@ These follow the ticket or the documents, but could hurt. I saw each on a snapsh
    Both times, the last line did list the words that got out.
 6. **A changed size goes unnoticed,** as README.md says. Adding 1,000 to one size added 1,000 to both
    totals. The format gives nothing to check it against.
+
+## 2027-01-09, at 366a6c8
+A second look at the same code, where the review above didn't look. One bug, which loses the original
+after a slip on the command line. I saw no wrong figure, private name or panic. The bug above is still
+open, since no code has changed.
+
+**Tried**
+- Against Node 22's own collector: suspects kept in 40 ways, such as by generators, error stacks,
+  AsyncLocalStorage, WebAssembly tables, ports, and WeakMaps with odd keys. Each survived in both.
+- Snapshots from a worker, from `--heapsnapshot-near-heap-limit`, with `exposeInternals` and
+  `exposeNumericValues`, with every UTF-16 code unit in a key, and with a snapshot in a string.
+- Each of the 157 classes in a busy HTTP server's heap, by class, by id and with just the words used.
+- 4,000 generated heaps with long, crossing ways, up to 30 for a suspect, and sizes of 2 GiB. Each
+  printed way was a path in the saved file, none was repeated, and letting go of shown objects freed the same.
+- 60 million nodes in 4 GB (14 s), and a WeakMap of 1.5 million pairs in 826 MB (5 s).
+- The original cut short, overwritten or renamed over during a run. A socket, a non-blocking pipe fed
+  a few bytes at a time, closed standard streams, odd paths, 20 runs with one `--out`, and a failed write.
+
+Not tried, here or above: Chrome's snapshots, or opening the output in DevTools.
+
+### Bug: an original that `tee` saves to the `--out` file is replaced
+**Input.** Save this as live.js:
+
+    class Statement {}
+    globalThis.kept = new Statement;
+    require('v8').getHeapSnapshot().pipe(process.stdout);
+
+Keep the original while shrinking it, and by a slip give the same name twice:
+
+    node live.js | tee leak.heapsnapshot | leakshare - Statement --out leak.heapsnapshot
+
+**The right answer** is to exit with 2 and leave the original, as it does for
+`cat leak.heapsnapshot | leakshare - Statement --out leak.heapsnapshot`. NOTES.md's rule 6 is "My
+original is never changed". README.md says that with a pipe, FILE has to be new, empty or an earlier
+output, "so that it can't be the original". NOTES.md lets such a FILE go unprotected, but by the time
+that this one is replaced it's none of those. It holds the only copy of the private snapshot.
+
+**What it did.** In five runs of five, it exited with 0 and gave no warning, and the 5 MB original had
+become the 4 KB small snapshot. With a fast source, such as `cat`, it's sometimes refused and
+sometimes not.
+
+### For the owner to decide
+These follow the documents, but could hurt. I saw each on a snapshot from Node 22.
+
+7. **Way 1 can be a way that keeps nothing.** This is a worse side of 3 above, and README.md's limit on
+   WeakMaps speaks only of the bytes. Take a statement that's in a cache, and owns a WeakMap:
+
+       globalThis.config = {};
+       class Statement { handlers = new WeakMap([[config, () => this]]); }
+       globalThis.app = { cache: new Map([['q4', new Statement]]) };
+
+   Ways 1 and 3 go from `config`, an empty object, to the closure and the statement. So both snapshots
+   say that clearing the cache wouldn't free it. In Node, `app.cache.clear()` does free it. The
+   maintainer can't find that out, since the step is saved as a plain internal edge with its name
+   erased. Should a step from a WeakMap's key be marked, or README.md warn of such ways?
+8. **On a long chain, `--ways` costs far more than README.md's figure** of 140 MB for 10,000 ways. After
+   `log = [i, log]` two million times, with the suspect at the far end, the snapshot is 252 MB. The
+   default took 3 s and 0.4 GB, 20 ways took 5 s and 1 GB, and 100 took 25 s and 3.7 GB. At that rate,
+   1,000 would need over 30 GB. Should README.md say that the ways' length counts too?
+9. **The two outputs can collide, and it exits with 0.** `--out small > small` loses the comparison,
+   and so the `Public words used` line. `--out /dev/stdout | gzip` sends the comparison after the
+   snapshot, which is then not valid JSON. Should an `--out` that's standard output be refused?
