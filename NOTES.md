@@ -1,9 +1,7 @@
 # Notes
 
 ## Open questions about the spec
-- **Should typing a class as a SUSPECT make its name public?** The ticket wants the name in the
-  suspect's row, but that row is in the comparison, which rule 3 keeps free of private names. So the
-  row has the name only if `--public` has made it public, and is otherwise the row that an id gets.
+None.
 
 ## Rules that must always hold
 1. Each root reaches a suspect in the small snapshot exactly if it does in the original.
@@ -35,6 +33,8 @@ The owner has settled these:
 - The entry stays `entry` unless it's a suspect, even if it's an object with a public name.
 - A class name stands for the lowest id among the nodes of kind `object` that have that whole name,
   whether or not they survive.
+- Typing a class as a SUSPECT doesn't make its name public. Its row has the name only if `--public`
+  has made it public, and is otherwise the row that an id gets.
 
 The rest:
 - A collection starts at the entry, and follows every edge but weak ones.
