@@ -1,7 +1,9 @@
 // These tests run the real main on a simulated machine.
 import json
 import random
-import server/scenarios { CommandResult, check_all_or_nothing, read_file, run_command, write_file }
+import server/scenarios {
+  CommandResult, check_all_or_nothing, read_file, run_command, start_command, write_file,
+}
 import ./disguise { Meanings, private_id, private_snapshot }
 import ./heap { EdgeKind, Kind }
 import ./scanner { Chunks }
@@ -214,6 +216,19 @@ test "an original that comes through a pipe isn't replaced" with scenarios {
   with_tool(() => {
     expect run_command("- @7012 -o in", input: leak()).exit_code == 2
     expect read_file("in") == leak()
+  })
+}
+
+// As in `node live.js | tee new | leakshare - @7012 -o new`.
+test "an original that's saved to --out while it's piped in isn't replaced" with scenarios {
+  with_tool(() => {
+    tool = start_command("- @7012 -o new")
+    expect tool.wait_for_exit(1s) is none
+    write_file("new", leak())
+    tool.type_text(leak())
+    tool.close_input()
+    expect tool.wait_for_exit(1s) == 2
+    expect tool.stdout() == "" and read_file("new") == leak()
   })
 }
 

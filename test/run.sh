@@ -50,6 +50,9 @@ for out in in ./in link hard_link; do
 done
 expect_exit 2 sh -c 'gzip -dc packed | "$0" - @3 -o packed' "$PROGRAM"
 cmp packed original_packed
+expect_exit 2 sh -c '"$0" in @3 -o new >> in' "$PROGRAM"
+cmp in original
+test ! -e new
 
 # Public words may come through a pipe, but never from the original or from --out, by any name. The
 # space keeps this original from being known by how it begins.
