@@ -17,6 +17,11 @@ claim before io.write_stdout(text) {
   any share.share(_, _, _) returned shared { text == shared.comparison }
 }
 
+// Reading and shrinking take time, so the original is looked for once they're done.
+claim before io.save(path, _, _) {
+  after share.share(_, _, _) returned _ { protect_original(out: path) returned _ }
+}
+
 claim before io.write_stdout(_) { io.save returned _ }
 claim never uses files except [files.read, io.save]
 claim never uses Stdout except [io.write_stdout, cli.read, cli.report]
