@@ -54,7 +54,11 @@ The rest:
 - A stand-in is split before it reaches 4 GiB, since viewers keep sizes in 32 bits.
 - New ids count up from 1, so one may equal an original id by chance.
 - A pipe doesn't say what file it's fed from. So if the snapshot comes through one, `--out` has to be
-  new, empty, or a small snapshot that this command saved, which rule 6 then doesn't protect.
+  new, empty, or a small snapshot that this command saved, which rule 6 then doesn't protect. One
+  that has been cut short or added to doesn't count.
+- With a pipe or a wrong command line, a standard stream is taken for the original if its file's first
+  64 KB look like a snapshot, or like the work of gzip, zstd, xz or bzip2. Any other log can be added to.
+- `--help` prints nothing and exits with 2 if standard output is such a file.
 - A suspect that's missing, named twice, or whose id belongs to two objects is refused. That goes for
   the id that a class stands for too, and then the message gives that id.
 - The members `snapshot`, `nodes`, `edges` and `strings` have to come in that order, as V8 writes

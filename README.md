@@ -8,7 +8,9 @@ format, and prints a comparison of the two that you can send along with it.
 
 A suspect is an object's id as a viewer shows it, such as `@1234`, or a class name, such as
 `Statement`. SNAPSHOT can be `-` for standard input. If it comes through a pipe, FILE has to be new,
-empty or an earlier output, so that it can't be the original.
+empty or an earlier output, both at the start and just before it's replaced, so that it can't be the
+original. Standard output can't be the original either, as after `>> SNAPSHOT`. Both are refused with
+2, and nothing is saved or printed. If standard error is the original, messages are left out.
 
 To build it, and try it on a leak that Node makes:
 
@@ -121,6 +123,9 @@ string or an array, its size gives away roughly how long it is.
 - **It's meant for a few suspects and ways.** Suspects that share objects need a stand-in for each
   combination of them: 10 caches of the same 300,000 records gave 130 KB, but 20 gave 43 MB. Memory
   grows with the square of the ways that are found: 10,000 took 140 MB, and 100,000 took 7 GB.
+- **A pipe doesn't say what file it's fed from.** So then standard output or error is taken for the
+  original if its file begins as a snapshot or a compressed file does. And an original that another
+  program only writes to FILE after the pipe has closed can still be replaced.
 - **Damage that leaves a consistent snapshot isn't noticed,** such as a changed digit in a size.
 
 ## How sure it is
@@ -157,6 +162,8 @@ the nodes of kind `object` that the reader matched with it. It's reported missin
 - Nothing but the small snapshot is saved, and only to `--out`. Nothing but the comparison or the help
   goes to standard output, and the comparison is printed only once the snapshot has been saved. The
   proofs don't cover the messages on standard error.
+- The check that protects the original has to pass after the shrinking, or nothing is saved and no
+  comparison is printed. What that check refuses is only tested.
 
 **All of that relies on the reader, which is only partly proved.** These parts are:
 - It takes a node's kind, size and edge count, and an edge's kind and target, from the columns for those.
@@ -191,8 +198,8 @@ edges and with the classes that you type.
 - The result stays small however long the ways are and however they cross, and no stand-in of several
   objects reaches 4 GiB.
 - A snapshot that's truncated, inconsistent or not valid JSON is refused, and so is a FILE that can't
-  be used. The original is never replaced, and a crash or a failing disk leaves the old output or the
-  whole new one.
+  be used. The original is never replaced or added to, and a crash or a failing disk leaves the old
+  output or the whole new one.
 
 The output follows V8's layout, but hasn't been tried in Chrome's DevTools.
 

@@ -1,6 +1,7 @@
 // leakshare SNAPSHOT SUSPECT... --out FILE [--public FILE]...
 import cli
 import io
+import ./formats
 import ./reader { Snapshot }
 import ./share
 import ./suspects
@@ -55,14 +56,44 @@ table Exit   | code: u8 {
 
 data Failure { exit: Exit, message: LogLine }
 
+// It's read to its end, since the original may have been added to it.
 fn is_small_snapshot(path: Path) -> Bool {
   opening = writer.opening()
-  io.open(path).read_exact(0, opening.size) is some(start) and start == opening.bytes
+  file = io.open(path)
+  if file.read_exact(0, opening.size) is not some(start) or start != opening.bytes { return false }
+  _ = reader.read(file.into_reader()) catch e {
+    return if e is io.Error(reason) { fail reason } else { false }
+  }
+
+  true
 }
 
-// Fails if saving to `out` could lose the original. A pipe doesn't say what file it's fed from, so
-// then `out` can't be a file with anything in it but an earlier output.
+const standard_output: Path = "/dev/stdout"
+const standard_error: Path = "/dev/stderr"
+
+// A stream may lead to a long log, so only this much of its file is looked at.
+const bytes_to_judge_by = 64 * 1024
+
+// Whether writing to a standard stream could change the original. Unless `source` is the original's
+// file, that's judged by what the stream's own file holds.
+fn leads_to_original(stream: Path, source: io.Stat?) -> Bool {
+  written = io.stat(stream) else return false
+  if written.kind != :file { return false }
+  if source is some(original) and original.kind == :file { return written.is_same_file(original) }
+
+  // A file that the user can't read isn't one that they piped in.
+  file = io.open(stream) catch io.Error { reason: :denied, .. } { return false }
+  start = file.read_exact(0, min(written.size, bytes_to_judge_by)) else return false
+  formats.is_snapshot(start) or formats.is_compressed(start)
+}
+
+// Fails if printing, or saving to `out`, could change the original. A pipe doesn't say what file
+// it's fed from, so then `out` can't be a file with anything in it but an earlier output.
 fn protect_original(source: io.Stat?, out: Path) {
+  if leads_to_original(standard_output, source) {
+    fail Failure { exit: :cant_start, message: "standard output could be the original" }
+  }
+
   replaced = io.stat(out) else return
   if source is some(original) {
     if replaced.is_same_file(original) {
@@ -104,14 +135,17 @@ fn public_words(options: Options, source: io.Stat?) -> Words? {
   found
 }
 
-fn load(options: Options) -> Snapshot {
+// `source` is what the snapshot was read from, unless that was a stream on standard input.
+data Loaded { private: Snapshot, source: io.Stat? }
+
+fn load(options: Options) -> Loaded {
   opened = if options.snapshot.path() is some(path) { io.open(path) } else { io.open_stdin() }
   source = if opened is some(original) { original.stat() } else { none }
   public = public_words(options, source)
   protect_original(source, options.out.path())
   classes = suspects.classes(options.suspects)
-  file = take opened else return reader.read(io.stdin(), public, classes)
-  reader.read(file.into_reader(), public, classes)
+  input = if take opened is some(file) { file.into_reader() } else { io.stdin() }
+  Loaded { private: reader.read(input, public, classes), source }
 }
 
 fn run(options: Options) {
@@ -119,13 +153,13 @@ fn run(options: Options) {
     named == options.suspects
       and way_limit == options.ways
       and last load returned loaded
-      and identical(loaded, private)
+      and identical(loaded.private, private)
   }
 
   claim before io.save(path, _, _) { path == options.out.path() }
   claim if succeeds { io.save returned _ and io.write_stdout returned _ }
 
-  private = load(options) catch e {
+  Loaded { private, source } = load(options) catch e {
     fail match e {
       Failure(failure) => failure
       io.Error(reason) => Failure { exit: :cant_start, message: "{reason}" }
@@ -137,8 +171,11 @@ fn run(options: Options) {
     fail Failure { exit: :refused, message: "{e}" }
   }
 
-  io.save(options.out.path(), shared.snapshot) catch e {
-    fail Failure { exit: :not_saved, message: "{e}" }
+  {
+    protect_original(source, options.out.path())
+    io.save(options.out.path(), shared.snapshot)
+  } catch io.Error(reason) {
+    fail Failure { exit: :not_saved, message: "{reason}" }
   }
 
   io.write_stdout(shared.comparison) catch e {
@@ -146,10 +183,24 @@ fn run(options: Options) {
   }
 }
 
+// Writes a message to standard error, unless that would add it to the original.
+fn tell(options: Options, message: LogLine) {
+  source = io.stat(options.snapshot.path() else "/dev/stdin") catch _ { none }
+  is_harmful = leads_to_original(standard_error, source) catch _ { false }
+  if not is_harmful { Log.line("leakshare: {message}") }
+}
+
 fn main() -> u8 {
-  options = cli.read<Options>("leakshare") catch e { return cli.report(e) }
+  options = cli.read<Options>("leakshare") catch e {
+    // The original isn't known yet, so the help or the complaint isn't added to any snapshot.
+    stream = if e.exit_code() == 0 { standard_output } else { standard_error }
+    is_harmful = leads_to_original(stream, source: none) catch _ { false }
+    return if is_harmful { Exit.cant_start.code } else { cli.report(e) }
+  }
+
   run(options) catch failure {
-    return io.report(failure.exit.code, "leakshare: {failure.message}")
+    tell(options, failure.message)
+    return failure.exit.code
   }
 
   0
