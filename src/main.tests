@@ -481,6 +481,65 @@ test "a --public file that can't be used is named, and nothing is saved" with sc
   })
 }
 
+// The global object's field AnnLee holds a Payee.
+fn payee() -> Text {
+  snapshot_of(
+    "9,0,1001,0,1,0,0, 3,2,1003,32,1,0,0, 3,4,1005,40,0,0,0",
+    "5,1,7, 2,3,14",
+    `"", "1", "global", "AnnLee", "Payee"`,
+  )
+}
+
+test "a copy of the original isn't taken as --public, though it's laid out differently"
+    with scenarios {
+  (header, rest) = payee().cut_text(",\n\"nodes\"")
+  reformatted = each(
+    payee().replace(`{"`, "\{\n \"").replace(`":`, `": `),
+    " {payee()}",
+    "\u{feff}\r\n \{\"nodes\"{(rest else "").trim().trim_suffix("}")}, {header[1..]}}",
+  )
+  expect json.parse(reformatted.trim_prefix("\u{feff}")) succeeds
+  with_tool(() => {
+    write_file("in", payee())
+    write_file("copy.json", reformatted)
+    expect run_command("in Payee -o new --public copy.json")
+      == failure(2, "--public copy.json is a heap snapshot")
+    expect read_file("new") is none
+  })
+}
+
+test "other JSON, and code that reads snapshots, can be --public" with scenarios {
+  expected = """
+    Collecting either snapshot treats the suspects alike. Each @id is the small snapshot's.
+
+                             original     small
+    Nodes                           3         3
+    Bytes                          72        72
+    Bytes that survive             72        72
+    Suspect 1 (@2, Payee)    survives  survives
+      bytes that it retains        40        40
+      roots that reach it           2         2
+
+    Suspects that each root reaches
+      original  small  roots
+      1         1      @1 @3
+
+    Way 1 to suspect 1
+      @3  root (object global)      32 B
+      @2  suspect 1 (object Payee)  40 B
+
+    Public words used (2): Payee global
+
+    """
+  with_tool(() => {
+    write_file("in", payee())
+    write_file("package.json", `{ "name": "Payee", "scripts": {"snapshot": "print node_fields"} }`)
+    write_file("parse.js", `global.fields = meta["node_fields"];`)
+    expect run_command("in Payee -o out --public package.json --public parse.js")
+      == CommandResult { stdout: expected }
+  })
+}
+
 test "a snapshot that isn't valid JSON is refused, and nothing is saved" with scenarios {
   original = snapshot_of(
     "9,0,1001,0,1,0,0, 3,2,1003,32,1,0,0, 2,4,1005,40,0,0,0",
