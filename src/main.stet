@@ -27,6 +27,9 @@ claim before io.write_stdout(_) { io.save returned _ }
 claim never uses files except [files.read, io.save]
 claim never uses Stdout except [io.write_stdout, cli.read, cli.report]
 
+// No word is made public by being in a snapshot.
+claim before Words.add_those_in(_, text) { not formats.is_snapshot(text) }
+
 type Suspects = List<suspects.Suspect> where it.size > 0
 
 // Shrinks a V8 heap snapshot to a small one with no contents, which keeps the suspects for the same

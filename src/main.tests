@@ -508,6 +508,48 @@ test "a copy of the original isn't taken as --public, though it's laid out diffe
   })
 }
 
+// The same JSON, with its members in any order and any white space between its tokens.
+fn laid_out_at_random(text: Str, edit rng: random.Rng) -> Text {
+  gaps: List<Text> = ["", "", " ", "\n", "\r\n", "\t  "]
+  (before, after) = (gaps[rng.below(gaps.size)], gaps[rng.below(gaps.size)])
+  if not text.starts_with("\{") { return "{before}{text}{after}" }
+  var members = List<Text>()
+  for name, value in json.decode<Map<Text, json.Tree>>(text) {
+    members.push("{before}{json.quote(name)}{after}:{laid_out_at_random(value.json(), edit rng)}")
+  }
+
+  rng.shuffle(edit members)
+  "{before}\{{members.join(",")}}{after}"
+}
+
+// ASCII text as editors and shells save it: in UTF-8, or marked as UTF-8, UTF-16 or UTF-32.
+fn encodings_of(text: Str) -> List<List<u8>> {
+  units: List<u32> = [u32(0xfeff)] + text.bytes.map(byte => u32(byte))
+  [
+    copy text.bytes,
+    concat(["\u{feff}", text]),
+    units.flat_map(unit => copy u16(unit).le_bytes()[..]),
+    units.flat_map(unit => copy u16(unit).be_bytes()[..]),
+    units.flat_map(unit => copy unit.le_bytes()[..]),
+    units.flat_map(unit => copy unit.be_bytes()[..]),
+  ]
+}
+
+test "no snapshot is taken as --public, however it's laid out and encoded" (seed: u64)
+    with scenarios {
+  var rng = random.new(seed)
+  reformatted = laid_out_at_random(payee().trim(), edit rng)
+  with_tool(() => {
+    for encoded in encodings_of(reformatted) {
+      write_file("copy", encoded)
+      expect run_command("- Payee -o new --public copy", input: payee())
+        == failure(2, "--public copy is a heap snapshot")
+    }
+
+    expect read_file("new") is none
+  })
+}
+
 test "other JSON, and code that reads snapshots, can be --public" with scenarios {
   expected = """
     Collecting either snapshot treats the suspects alike. Each @id is the small snapshot's.
