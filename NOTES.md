@@ -51,6 +51,7 @@ The rest:
 - A name is matched with public words and suspects' classes after its JSON escapes are decoded.
 - An edge from an object to itself isn't in the small snapshot, so its name isn't a word that's used.
 - A `--public` FILE needn't be UTF-8, and may be a pipe. It's refused before the snapshot is read.
+  A snapshot in UTF-16 or UTF-32 is known for one if it has a byte order mark.
 - A stand-in is split before it reaches 4 GiB, since viewers keep sizes in 32 bits.
 - New ids count up from 1, so one may equal an original id by chance.
 - A pipe doesn't say what file it's fed from. So if the snapshot comes through one, `--out` has to be

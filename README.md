@@ -84,7 +84,9 @@ get out, put just the others in a file, and run again with that as the only `--p
 - A property or context edge between two nodes that are shown singly keeps its name, if that is `WORD`,
   `#WORD` or `<symbol WORD>` for a public word. Several such names are joined by commas.
 - It exits with 2 and saves nothing if FILE can't be read, is the same file as `--out` or the original,
-  or begins with `{"snapshot"`.
+  or looks like a snapshot. That's one that begins with `{"snapshot"`, or that begins with `{`, after
+  any byte order mark and white space, and has `"node_fields"` anywhere, quotes included. **Private
+  text in any other form isn't noticed,** such as a part of a snapshot, or one that's in an archive.
 
 ## Naming a suspect by its class
     tmp/leakshare private.heapsnapshot Statement --out small.heapsnapshot --public examples/leak.js
@@ -156,6 +158,7 @@ the nodes of kind `object` that the reader matched with it. It's reported missin
     comparison alone, which suspects were given by class.
 
   So the original's ids, and the classes that you type, only serve to find the suspects.
+- No public word is taken from a FILE that was found to be a snapshot. Finding that is only tested.
 - Each name that's picked to be shown is made of a public word, and is the one that the reader gave to
   that very object or edge. That object, or each end of that edge, is shown singly (src/kept.stet).
   Writing the name in the right place is only tested.

@@ -131,7 +131,7 @@ fn public_words(options: Options, source: io.Stat?) -> Words? {
 
     if io.is_same_file(public.path(), options.out.path()) { fail unusable(public, "is also --out") }
     text = io.read(public.path())
-    if text.starts_with(`{"snapshot"`) { fail unusable(public, "is a heap snapshot") }
+    if formats.is_snapshot(text) { fail unusable(public, "is a heap snapshot") }
     found.add_those_in(text)
   }
 

@@ -55,11 +55,11 @@ cmp in original
 test ! -e new
 
 # Public words may come through a pipe, but never from the original or from --out, by any name. The
-# space keeps this original from being known by how it begins.
+# escape keeps this original from being known by what it holds.
 echo Pool > words
 ln -s words words_link
 ln words words_hard_link
-{ printf ' '; cat in; } > spaced
+{ printf ' '; sed 's/node_fields/node\\u005ffields/' in; } > spaced
 ln -s spaced spaced_link
 mkdir folder
 expect_exit 0 sh -c 'cat words | "$0" in @3 -o small --public /dev/stdin --public words' "$PROGRAM"
