@@ -936,6 +936,79 @@ test "a class may stand for an object that doesn't survive" with scenarios {
   })
 }
 
+// The Statements @1007 and @1011 are prototypes, and so is the only Base. Only a context edge
+// called `prototype` leads to the Statement @1019.
+fn subclasses() -> Text {
+  snapshot_of(
+    "9,0,1001,0,1,0,0, 3,2,1003,32,4,0,0, 5,3,1005,64,2,0,0, 3,9,1007,24,0,0,0, "
+      + "3,10,1009,40,1,0,0, 3,9,1011,56,0,0,0, 5,5,1013,64,1,0,0, 3,12,1015,24,0,0,0, "
+      + "3,13,1017,48,1,0,0, 3,9,1019,104,1,0,0, 1,15,1021,640000,0,0,0, 3,9,1023,112,0,0,0",
+    "5,1,7, 2,3,14, 2,4,28, 2,5,42, 2,6,77, 2,7,21, 3,8,56, 2,11,35, 2,7,49, 0,7,63, 3,14,70",
+    `"", "1", "global", "Monthly", "weekly", "Sub", "last", "prototype", "context", "Statement", `
+      + `"Weekly", "__proto__", "Base", "system / Context", "elements", "(object elements)"`,
+  )
+}
+
+test "a class doesn't stand for a prototype" with scenarios {
+  expected = """
+    Collecting either snapshot treats the suspects alike. Each @id is the small snapshot's.
+
+                             original     small
+    Nodes                          12         8
+    Bytes                     640,568   640,568
+    Bytes that survive        640,568   640,568
+    Suspect 1 (@2)           survives  survives
+      bytes that it retains   640,104   640,104
+      roots that reach it           2         2
+
+    Suspects that each root reaches
+      original  small  roots
+      1         1      @1 @3
+
+    Way 1 to suspect 1
+      @3  root (object)        32 B
+      @4  closure              64 B
+      @5  object               48 B
+      @2  suspect 1 (object)  104 B
+
+    """
+  escaped = subclasses().replace("prototype", `pr\u006ftotype`).replace("__", `\u005f_`)
+  input = each(subclasses(), escaped)
+  with_tool(() => {
+    expect run_command("- Statement -o out", input) == CommandResult { stdout: expected }
+    expect run_command("- Base -o new", input)
+      == failure(1, "the snapshot has no object of class Base")
+    expect read_file("new") is none
+  })
+}
+
+test "a prototype can be given by its id" with scenarios {
+  expected = """
+    Collecting either snapshot treats the suspects alike. Each @id is the small snapshot's.
+
+                             original     small
+    Nodes                          12         6
+    Bytes                     640,568   640,568
+    Bytes that survive        640,568   640,568
+    Suspect 1 (@2)           survives  survives
+      bytes that it retains        24        24
+      roots that reach it           2         2
+
+    Suspects that each root reaches
+      original  small  roots
+      1         1      @1 @3
+
+    Way 1 to suspect 1
+      @3  root (object)       32 B
+      @4  closure             64 B
+      @2  suspect 1 (object)  24 B
+
+    """
+  with_tool(() => {
+    expect run_command("- @1007 -o out", input: subclasses()) == CommandResult { stdout: expected }
+  })
+}
+
 // A comparison's first table with one space between columns, and then all that follows it.
 fn cut_after_totals(comparison: Str) -> (List<Text>, Str) {
   at = comparison.find_bytes("\nSuspects that each root") else panic("no second table")
