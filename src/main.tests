@@ -603,7 +603,8 @@ test "a snapshot that isn't valid JSON is refused, and nothing is saved" with sc
 // uses them, and so they're also the contents of strings and the targets of indexes.
 const spellings: List<Text> = [
   "Pool", "head", "Z", "$a_1", "object", "#head", "#Z", "<symbol head>", "<symbol Pool>", "Ann",
-  "#Ann", "pool", "Pool head", "head, Z", "4711", "", "é",
+  "#Ann", "pool", "Pool head", "head, Z", "4711", "", "é", "prototype", "__proto__", "Prototype",
+  "#prototype", "__proto__s",
 ]
 
 // A heap whose node n weighs 2^n bytes, with several links between some of its nodes.
@@ -1015,7 +1016,17 @@ fn cut_after_totals(comparison: Str) -> (List<Text>, Str) {
   (comparison[..at].lines().map(line => line.words().list().join(" ")), comparison[at..])
 }
 
-test "a class gives what the lowest id of its objects does, but for a public name in its row" (
+fn Saved.is_prototype(self, node: Int) -> Bool {
+  for at, link in @drawn.links {
+    if link.to == node and link.kind == :property and @link_names[at] is "prototype" | "__proto__" {
+      return true
+    }
+  }
+
+  false
+}
+
+test "a class gives what the lowest id of its instances does, but for a public name in its row" (
   seed: u64,
 ) with scenarios {
   original = named_at_random(seed)
@@ -1030,6 +1041,7 @@ test "a class gives what the lowest id of its objects does, but for a public nam
     for class in classes {
       var members = List<Int>()
       for node, kind in original.drawn.kinds {
+        if original.is_prototype(node) { continue }
         if kind == :object and original.names[node] == class { members.push(node ^ id_mask) }
       }
 

@@ -133,3 +133,20 @@ def run_for(suspect):
 
 
 assert run_for("Statement") == run_for(f"@{min(original.ids[node] for node in suspects)}")
+
+# However a prototype comes by a class's name, the class stands for an instance that leaked.
+for other in [
+    "globalThis.Monthly = class extends Statement {}",
+    "globalThis.monthly = new (class extends (class extends Statement {}) {})()",
+    "globalThis.kind = Statement; Statement.prototype[Symbol.toStringTag] = 'Statement'",
+    "globalThis.Old = function () {}; Old.prototype = new Statement(0)",
+    "globalThis.heir = { __proto__: new Statement(0), own: 1 }; heir.kind = class Heir {}",
+]:
+    subprocess.run(["node", "-e", f"""
+        class Statement {{ constructor(n) {{ this.rows = new Array(n).fill(0.5); }} }}
+        {other};
+        require('v8').writeHeapSnapshot('private.heapsnapshot');  // These now have the lower ids.
+        globalThis.leaked = new Statement(80000);
+        require('v8').writeHeapSnapshot('private.heapsnapshot');
+    """], check=True)
+    assert re.search(r"it retains +640,\d{3} ", run_for("Statement")[0]), other
