@@ -31,8 +31,8 @@ The owner has settled these:
 - No file maps new ids to old ones, since it would hold original addresses. Suspects are numbered in
   the order given, and a way can be followed back from one in a viewer.
 - The entry stays `entry` unless it's a suspect, even if it's an object with a public name.
-- A class name stands for the lowest id among the nodes of kind `object` that have that whole name,
-  whether or not they survive.
+- A class name stands for the lowest id among the nodes of kind `object` that have that whole name
+  and aren't prototypes, whether or not they survive.
 - Typing a class as a SUSPECT doesn't make its name public. Its row has the name only if `--public`
   has made it public, and is otherwise the row that an id gets.
 

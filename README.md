@@ -93,9 +93,9 @@ get out, put just the others in a file, and run again with that as the only `--p
 
 A class name is ASCII letters, digits, `_` and `$`, and doesn't begin with a digit. It stands for the
 object with the lowest id among those whose kind is `object` and whose whole name is that, whether or
-not it survives. Case matters, and a closure, native object or string of that name doesn't count. Ids
-and classes can be mixed. It exits with 1 and saves nothing if no object has the class, or if two
-suspects are the same object.
+not it survives. Case matters, and a closure, native object or string of that name doesn't count. Nor
+does a prototype, though you can give one by its id. Ids and classes can be mixed. It exits with 1 and
+saves nothing if no object but a prototype has the class, or if two suspects are the same object.
 
 The output is what that object's id would give, except that its row in the first table has the class:
 `Suspect 1 (@2, Statement)`. **The row has the class only if it's a public word,** since the comparison
@@ -118,9 +118,9 @@ string or an array, its size gives away roughly how long it is.
 ## Limits
 - **A WeakMap's value counts as kept by its key alone.** So a suspect that owns a WeakMap isn't
   credited with its values, though releasing it would free them.
-- **A class that others extend may stand for a prototype.** V8 gives a subclass's prototype the name of
-  the class that it extends, and its id can be the lowest. With `prototype` as a public word, the way
-  to such a suspect ends `via prototype`. Name the subclass then, or give an id.
+- **A prototype is any object that a property edge named exactly `prototype` or `__proto__` leads to.**
+  So a class passes over an instance that your code keeps in a property of that name, and may stand
+  for a prototype that no such edge leads to. Give an id then.
 - **A viewer's retained sizes are only right for landmarks.** Other roots share their stand-ins.
 - **It's meant for a few suspects and ways.** Suspects that share objects need a stand-in for each
   combination of them: 10 caches of the same 300,000 records gave 130 KB, but 20 gave 43 MB. Memory
@@ -147,7 +147,9 @@ is that each object shown singly on a way is a landmark. So are the nodes' label
 `private to @4` and `garbage`.
 
 **Proved about a class name** (src/classes.stet, src/suspects.stet): it stands for the lowest id among
-the nodes of kind `object` that the reader matched with it. It's reported missing only if there are none.
+the nodes of kind `object` that the reader matched with it, leaving out just those that a property edge
+leads to whose name the reader took for `prototype` or `__proto__`. It's reported missing only if there
+are none.
 
 **Proved about privacy,** after the snapshot has been read (src/share.stet, src/main.stet):
 - The small snapshot and the comparison depend on nothing but:

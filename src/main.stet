@@ -33,8 +33,8 @@ claim before Words.add_those_in(_, text) { not formats.is_snapshot(text) }
 type Suspects = List<suspects.Suspect> where it.size > 0
 
 // Shrinks a V8 heap snapshot to a small one with no contents, which keeps the suspects for the same
-// reasons, and prints a comparison of the two. A class stands for its object with the lowest id,
-// and the comparison names the class only if it's a --public word.
+// reasons, and prints a comparison of the two. A class stands for the lowest id among its objects
+// that aren't prototypes, and the comparison names the class only if it's a --public word.
 data Options {
   snapshot: cli.FileOrDash,  // a .heapsnapshot file, or - for standard input
   suspects: Suspects,        // an object that may have leaked, by id (@1234) or class (Statement)

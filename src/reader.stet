@@ -65,6 +65,7 @@ type Meanings {
   weak_map_tables: Map<Int, Table> = Map(),  // by the name of a pair's edges
   codes: List<Code> = [],                    // one for each string, if there are public words
   classes: Map<Int, Text> = Map(),           // by the string that spells each
+  prototype_names: BitSet = BitSet(),        // the strings that name an edge to a prototype
 }
 
 pub fn read<S: Iterator of List<u8>>(
@@ -94,7 +95,11 @@ pub fn read<S: Iterator of List<u8>>(
   input.finish()
 
   edges.weaken_weak_maps(meanings.weak_map_tables, nodes)
-  class_ids = classes.lowest_ids(meanings.classes, nodes.kinds, nodes.names, nodes.ids)
+  is_prototype = classes.prototypes(
+    nodes.ids.size, meanings.prototype_names, edges.kinds, edges.names, edges.holds.targets,
+  )
+  class_ids =
+    classes.lowest_ids(meanings.classes, nodes.kinds, nodes.names, nodes.ids, is_prototype)
   found = Heap {
     kinds: nodes.kinds,
     sizes: nodes.sizes,
@@ -278,6 +283,7 @@ fn read_strings<S: Iterator of List<u8>>(
       with_decoded(text, name => {
         if public is some(known) { meanings.codes.push(known.code_of(name)) }
         if wanted_classes.has(name) { meanings.classes[index] = name }
+        if classes.names_a_prototype(name) { meanings.prototype_names.add(index) }
       })
     }
 

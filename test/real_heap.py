@@ -137,10 +137,10 @@ assert run_for("Statement") == run_for(f"@{min(original.ids[node] for node in su
 # However a prototype comes by a class's name, the class stands for an instance that leaked.
 for other in [
     "globalThis.Monthly = class extends Statement {}",
-    "globalThis.monthly = new (class extends (class extends Statement {}) {})()",
+    "globalThis.weekly = new (class Weekly extends (class Monthly extends Statement {}) {})()",
     "globalThis.kind = Statement; Statement.prototype[Symbol.toStringTag] = 'Statement'",
     "globalThis.Old = function () {}; Old.prototype = new Statement(0)",
-    "globalThis.heir = { __proto__: new Statement(0), own: 1 }; heir.kind = class Heir {}",
+    "globalThis.heir = Object.setPrototypeOf(new (class Heir {})(), new Statement(0))",
 ]:
     subprocess.run(["node", "-e", f"""
         class Statement {{ constructor(n) {{ this.rows = new Array(n).fill(0.5); }} }}
