@@ -1075,3 +1075,112 @@ test "a class gives what the lowest id of its instances does, but for a public n
     expect run_command("in {named.join(" ")} -o again --public words") == ran
   })
 }
+
+// A Map and a listener both keep the ledger, and the statement is at `ledger.years[0][0][0]`.
+test "a step through an array's own backing store isn't another way" with scenarios {
+  original = snapshot_of(
+    "9,0,1001,0,1,0,0, 3,2,1003,32,2,0,0, 3,5,1005,32,1,0,0, 1,0,1007,152,1,0,0, "
+      + "3,8,1009,40,1,0,0, 3,10,1011,32,2,0,0, 3,10,1013,32,2,0,0, 3,10,1015,32,2,0,0, "
+      + "3,12,1017,104,0,0,0, 3,13,1019,96,1,0,0, 3,15,1021,24,1,0,0, 5,17,1023,56,1,0,0, "
+      + "3,19,1025,48,1,0,0, 1,21,1027,24,1,0,0, 1,21,1029,24,1,0,0, 1,21,1031,24,1,0,0",
+    "5,1,7, 2,3,14, 2,4,63, 3,6,21, 3,7,28, 2,9,35, 1,0,42, 3,11,91, 1,0,49, 3,11,98, 1,0,56, "
+      + "3,11,105, 2,14,70, 2,16,77, 3,18,84, 0,20,28, 3,22,42, 3,22,49, 3,22,56",
+    `"", "1", "global", "cache", "bus", "Map", "table", "4", "Ledger", "years", "Array", `
+      + `"elements", "Statement", "EventEmitter", "_events", "Object", "paid", "onPaid", `
+      + `"context", "system / Context", "ledger", "(object elements)", "0"`,
+  )
+  expected = """
+    Collecting either snapshot treats the suspects alike. Each @id is the small snapshot's.
+
+                               original     small
+    Nodes                            16        16
+    Bytes                           752       752
+    Bytes that survive              752       752
+    Suspect 1 (@2, Statement)  survives  survives
+      bytes that it retains         104       104
+      roots that reach it             2         2
+
+    Suspects that each root reaches
+      original  small  roots
+      1         1      @1 @3
+
+    Way 1 to suspect 1
+      @3  root (object)                  32 B
+      @5  object Map                     32 B  via cache
+      @6  backing store                 152 B
+      @4  object                         40 B
+      @7  object Array                   32 B  via years
+      @8  object Array                   32 B
+      @9  object Array                   32 B
+      @2  suspect 1 (object Statement)  104 B
+
+    Way 2 to suspect 1
+      @3   root (object)                  32 B
+      @10  object EventEmitter            96 B  via bus
+      @11  object                         24 B
+      @12  closure                        56 B
+      @13  object                         48 B
+      @4   object                         40 B  via ledger
+      @7   object Array                   32 B  via years
+      @8   object Array                   32 B
+      @9   object Array                   32 B
+      @2   suspect 1 (object Statement)  104 B
+
+    Public words used (8): Array EventEmitter Map Statement bus cache ledger years
+
+    """
+  with_tool(() => {
+    write_file("words", "Map EventEmitter Array Statement cache bus years ledger\n")
+    expect run_command("- Statement -o out --public words", input: original)
+      == CommandResult { stdout: expected }
+  })
+}
+
+// Two arrays hold the suspect. A pool has it in its table, and has a weak edge to it.
+test "a backing store is a way if its owner's own edge is weak" with scenarios {
+  original = snapshot_of(
+    "9,0,1001,0,1,0,0, 3,2,1003,32,3,0,0, 3,6,1005,32,2,0,0, 3,6,1007,40,2,0,0, "
+      + "3,8,1009,48,2,0,0, 1,0,1011,16,1,0,0, 1,0,1013,24,1,0,0, 1,0,1015,56,1,0,0, "
+      + "3,12,1017,104,0,0,0",
+    "5,1,7, 2,3,14, 2,4,21, 2,5,28, 1,0,56, 3,7,35, 1,0,56, 3,7,42, 6,9,56, 3,10,49, 3,11,56, "
+      + "3,11,56, 3,11,56",
+    `"", "1", "global", "a", "b", "c", "Array", "elements", "Pool", "last", "table", "0", `
+      + `"Statement"`,
+  )
+  expected = """
+    Collecting either snapshot treats the suspects alike. Each @id is the small snapshot's.
+
+                             original     small
+    Nodes                           9         9
+    Bytes                         352       352
+    Bytes that survive            352       352
+    Suspect 1 (@2)           survives  survives
+      bytes that it retains       104       104
+      roots that reach it           2         2
+
+    Suspects that each root reaches
+      original  small  roots
+      1         1      @1 @3
+
+    Way 1 to suspect 1
+      @3  root (object)        32 B
+      @4  object               32 B
+      @2  suspect 1 (object)  104 B
+
+    Way 2 to suspect 1
+      @3  root (object)        32 B
+      @5  object               40 B
+      @2  suspect 1 (object)  104 B
+
+    Way 3 to suspect 1
+      @3  root (object)        32 B
+      @6  object               48 B
+      @7  backing store        56 B
+      @2  suspect 1 (object)  104 B
+
+    """
+  with_tool(() => {
+    expect run_command("- @1017 -o out --ways 10", input: original)
+      == CommandResult { stdout: expected }
+  })
+}
