@@ -1,4 +1,5 @@
-import ./sketch { Sketch, chain }
+import random
+import ./sketch { Link, Sketch, chain }
 
 fn ways_in(drawn: Sketch, suspect: Int, limit: WayLimit = 9) -> List<Way> {
   built = drawn.heap()
@@ -39,6 +40,47 @@ test "every way is real, and none is given twice" (seed: u64) {
       expect roots.has(way[0]) and way.last() == suspect and Set.of(way).size == way.size
       expect way.size >= found[0].size
       for step in 1..way.size { expect drawn.holds(way[step - 1], way[step]) }
+    }
+  }
+}
+
+// Adds backing stores beside some links. A few have another holder, or hold more than their owner.
+fn with_stores(seed: u64) -> Sketch {
+  var drawn = Sketch.random(seed), rng = random.new(~seed)
+  for link in copy drawn.links {
+    if rng.below(3) > 0 { continue }
+    store = drawn.kinds.size
+    drawn.kinds.push(:array)
+    drawn.sizes.push(8)
+    drawn.links.extend([Link { from: link.from, to: store }, Link { from: store, to: link.to }])
+    if rng.below(3) == 0 { drawn.links.push(Link { from: rng.below(store), to: store }) }
+    if rng.below(3) == 0 { drawn.links.push(Link { from: store, to: rng.below(store) }) }
+  }
+
+  drawn
+}
+
+fn Sketch.is_repeat(self, owner: Int, store: Int, held: Int) -> Bool {
+  @kinds[store] == :array and @holds(owner, store) and @holds(store, held) and @holds(owner, held)
+}
+
+// The ways are found without regard to kinds if no node is a backing store.
+test "just the ways that repeat a step through a store are left out, and they aren't counted" (
+  seed: u64,
+) {
+  drawn = with_stores(seed)
+  plain = Sketch {
+    ..drawn,
+    kinds: drawn.kinds.map(kind => if kind == :array { :object } else { kind }),
+  }
+
+  for suspect in drawn.random_suspects(seed) {
+    expected = ways_in(plain, suspect, Int.max_value()).filter(way => {
+      not any step in 2..way.size { drawn.is_repeat(way[step - 2], way[step - 1], way[step]) }
+    })
+
+    for limit in [1, 2, 4, 999] {
+      expect ways_in(drawn, suspect, limit) == expected.first_items(limit)
     }
   }
 }
