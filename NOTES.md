@@ -1,7 +1,10 @@
 # Notes
 
 ## Open questions about the spec
-None.
+- **Should a backing store's second holder get a way of its own?** Each detour takes one path to where
+  it joins. If that goes through a store and is left out as a repeat, no other path to that store is
+  tried, since the ticket only takes ways away. So if a root shares its own store with another root,
+  a suspect can have one printed way and outlive that way's root. Both snapshots agree that it does.
 
 ## Rules that must always hold
 1. Each root reaches a suspect in the small snapshot exactly if it does in the original.
@@ -43,6 +46,8 @@ The rest:
 - Weak edges are kept only if they lead to a suspect.
 - The first way to a suspect is a shortest one. The others are detours around it, and those that
   rejoin it nearest to the suspect come first.
+- A backing store is a node of V8's kind `array`. A step through one is a repeat whatever kind of node
+  it starts from, such as a closure.
 - A stretch of a way with no forks is collapsed if it has 8 objects or more. Three stay at each end.
 - Where a way parts from earlier ones or meets them, only the first three and the last three places
   count as forks. Ways that run together between those share a chain, which counts all their objects.

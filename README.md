@@ -104,7 +104,9 @@ is for sending on. Typing a name as a suspect doesn't make it public.
 ## What the small snapshot has
 - **Every root,** each as a node of its own.
 - **The landmarks:** the suspects, and the objects on up to `--ways` ways to each (4 by default).
-  Any other ways are still there, and lead through stand-ins.
+  Any other ways are still there, and lead through stand-ins. A way that steps from an object, through
+  a backing store, to something that the object also holds directly isn't shown or counted. A weak
+  edge doesn't hold.
 - **A stand-in for the middle of each long chain** on those ways.
 - **Stand-ins for everything else.** Objects are merged if the same landmarks hold them, and they
   hold the same landmarks. Each stand-in is named as private to one landmark, shared or garbage.
@@ -121,6 +123,8 @@ string or an array, its size gives away roughly how long it is.
 - **A prototype is any object that a property edge named exactly `prototype` or `__proto__` leads to.**
   So a class passes over an instance that your code keeps in a property of that name, and may stand
   for a prototype that no such edge leads to. Give an id then.
+- **Only one path to a backing store is tried.** If it's from an object that also holds the store's
+  contents directly, the store's other holders are on no printed way, and stay inside stand-ins.
 - **A viewer's retained sizes are only right for landmarks.** Other roots share their stand-ins.
 - **It's meant for a few suspects and ways.** Suspects that share objects need a stand-in for each
   combination of them: 10 caches of the same 300,000 records gave 130 KB, but 20 gave 43 MB. Memory
@@ -199,6 +203,8 @@ edges and with the classes that you type.
 - The saved file, read by a plain JSON parser, counts each object once and collects as the original
   does. That's compared with a slow collector on generated heaps. For the suspects, it's also
   compared with a separate collector in Python, on a real snapshot from Node 22.
+- Just the ways that repeat a step through a backing store are left out, and the rest keep their
+  order. That's compared with a plain filter on generated heaps, and tried on a real snapshot.
 - A WeakMap's key retains its value, in real snapshots from Node 22, however long their names are.
 - The result stays small however long the ways are and however they cross, and no stand-in of several
   objects reaches 4 GiB.

@@ -3,7 +3,7 @@ import ./ways
 
 fn places_in(drawn: Sketch, suspects: [Int]) -> Places {
   built = drawn.heap()
-  found = ways.find(built.holds, built.roots(), suspects, 4).flat_map(each_way => each_way)
+  found = ways.find(built, built.roots(), suspects, 4).flat_map(each_way => each_way)
   Places.of(built, built.roots(), suspects, Outline.of(suspects, found))
 }
 

@@ -80,7 +80,7 @@ pub fn shrink(
     and has_same_sizes_and_edges(saved.heap, small)
 
   roots = original.roots()
-  found = ways.find(original.holds, roots, suspects, way_limit)
+  found = ways.find(original, roots, suspects, way_limit)
   chosen = Outline.of(suspects, found.flat_map(to_suspect => to_suspect))
   made = Small.of(original, Places.of(original, roots, suspects, chosen))
   proof collects_alike(original, chosen.landmarks, made.places.of_node, made.heap)

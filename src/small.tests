@@ -7,7 +7,7 @@ data Case { original: Sketch, small: Sketch, place_of: List<Int>, landmarks: Lis
 
 fn shrunk(original: Sketch, suspects: [Int], limit: WayLimit = 2) -> Case {
   built = original.heap()
-  found = ways.find(built.holds, built.roots(), suspects, limit).flat_map(each_way => each_way)
+  found = ways.find(built, built.roots(), suspects, limit).flat_map(each_way => each_way)
   chosen = Outline.of(suspects, found)
   made = Small.of(built, Places.of(built, built.roots(), suspects, chosen))
   Case {

@@ -1,6 +1,7 @@
 // Finds the ways to a suspect that are worth showing one object at a time.
 import graph { Graph }
 import parallel
+import ./heap { Heap, Kind }
 
 // A path of holding edges from a root to a suspect, which meets no node twice and no other root.
 pub type Way = List<Int>
@@ -50,12 +51,29 @@ fn search_from(holds: Graph, roots: [Int]) -> Search {
 // The last edge of a detour, which joins a way at `step`.
 data Junction { from: Int, step: Int }
 
+// Whether a detour steps from a node, through a backing store, to something that the node holds
+// directly. A search takes the direct edge, so that can only be just before the junction or just
+// after it. The direct edge is then the way's own, or one of the junctions that came `earlier`.
+fn is_repeat(
+  junction: Junction,
+  earlier: Set<Junction>,
+  way: Way,
+  search: Search,
+  kinds: [Kind],
+) -> Bool {
+  Junction { from, step } = junction
+  if kinds[way[step]] == :array and earlier.has(Junction { from, step: step + 1 }) { return true }
+  owner = Int(search.parents[from])
+  kinds[from] == :array and (owner == way[step - 1] or earlier.has(Junction { from: owner, step }))
+}
+
 // Finds other ways, each of which joins `way` by an edge of its own. Those that join nearest to the
 // suspect come first, since cutting `way` any further from it wouldn't free the suspect.
 //
 // The search is let into the way's nodes one at a time. So if it meets a later one, it has got
 // there without passing that node or any after it, and the edge isn't just a pointer back.
-fn detours(holds: Graph, roots: [Int], way: Way, limit: Int) -> List<Way> {
+fn detours(original: Heap, roots: [Int], way: Way, limit: Int) -> List<Way> {
+  holds = original.holds
   var steps = Map<Int, Int>(), is_on_way = List.filled(holds.node_count, false)
   for step, node in way {
     steps[node] = step
@@ -75,17 +93,26 @@ fn detours(holds: Graph, roots: [Int], way: Way, limit: Int) -> List<Way> {
 
   junctions.sort_by(junction => -junction.step)
   junctions.dedup()
-  junctions.truncate(min(limit, junctions.size))
-  junctions.map(junction => search.path_to(junction.from) + way[junction.step..])
+  var found = List<Way>(), earlier = Set<Junction>()
+  for junction in junctions {
+    if found.size == limit { break }
+    if not is_repeat(junction, earlier, way, search, original.kinds) {
+      found.push(search.path_to(junction.from) + way[junction.step..])
+    }
+
+    earlier.add(junction)
+  }
+
+  found
 }
 
 // For each suspect, a shortest way and then its detours, up to `limit` in all. Garbage has none.
-pub fn find(holds: Graph, roots: [Int], suspects: [Int], limit: WayLimit) -> List<List<Way>> {
-  var search = search_from(holds, roots)
-  search.run(holds, (_, _) => true)
+pub fn find(original: Heap, roots: [Int], suspects: [Int], limit: WayLimit) -> List<List<Way>> {
+  var search = search_from(original.holds, roots)
+  search.run(original.holds, (_, _) => true)
   parallel.map(suspects, suspect => {
     if search.parents[suspect] == unseen { return List<Way>() }
     shortest = search.path_to(suspect)
-    if limit == 1 { [shortest] } else { [shortest] + detours(holds, roots, shortest, limit - 1) }
+    if limit == 1 { [shortest] } else { [shortest] + detours(original, roots, shortest, limit - 1) }
   })
 }

@@ -3,7 +3,7 @@ import ./sketch { Link, Sketch, chain }
 
 fn ways_in(drawn: Sketch, suspect: Int, limit: WayLimit = 9) -> List<Way> {
   built = drawn.heap()
-  find(built.holds, built.roots(), [suspect], limit)[0]
+  find(built, built.roots(), [suspect], limit)[0]
 }
 
 test "garbage has no way, and a root is its own" {
@@ -42,6 +42,13 @@ test "every way is real, and none is given twice" (seed: u64) {
       for step in 1..way.size { expect drawn.holds(way[step - 1], way[step]) }
     }
   }
+}
+
+test "a store that repeats a step is still a way for another holder" {
+  // Node 2 holds the suspect 3 directly, and through the store 4, which node 6 holds too.
+  var drawn = Sketch.of(7, chain(0, 3) + [(2, 4), (4, 3), (1, 5), (5, 6), (6, 4)])
+  drawn.kinds[4] = :array
+  expect ways_in(drawn, 3) == [[1, 2, 3], [1, 5, 6, 4, 3]]
 }
 
 // Adds backing stores beside some links. A few have another holder, or hold more than their owner.
@@ -86,9 +93,18 @@ test "just the ways that repeat a step through a store are left out, and they ar
 }
 
 test "if there's one way, cutting it anywhere frees the suspect" (seed: u64) {
-  drawn = Sketch.random(seed)
+  drawn = each(Sketch.random(seed), with_stores(seed))
   for suspect in drawn.random_suspects(seed) {
     [only] = ways_in(drawn, suspect) else continue
-    for node in only { expect not drawn.kept_by(0, released: [node])[suspect] }
+    for node in only[1..] { expect not drawn.kept_by(0, released: [node])[suspect] }
+
+    // But a store that repeats the first step isn't shown, and another root may reach it too.
+    repeats = drawn.links.filter(link => {
+      only.get(1) is some(second)
+        and link.to != second
+        and drawn.is_repeat(link.from, link.to, second)
+    })
+
+    expect not drawn.kept_by(0, released: repeats.map(link => link.to) + [only[0]])[suspect]
   }
 }

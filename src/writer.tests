@@ -7,7 +7,7 @@ import ./ways
 
 fn shrink(drawn: Sketch, suspects: [Int]) -> Small {
   built = drawn.heap()
-  found = ways.find(built.holds, built.roots(), suspects, 2).flat_map(each_way => each_way)
+  found = ways.find(built, built.roots(), suspects, 2).flat_map(each_way => each_way)
   chosen = Outline.of(suspects, found)
   Small.of(built, Places.of(built, built.roots(), suspects, chosen))
 }

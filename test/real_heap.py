@@ -150,3 +150,16 @@ for other in [
         require('v8').writeHeapSnapshot('private.heapsnapshot');
     """], check=True)
     assert re.search(r"it retains +640,\d{3} ", run_for("Statement")[0]), other
+
+# V8 gives an array two edges to each element. The listener still has to be the second way.
+subprocess.run(["node", "-e", """
+    class Statement {}
+    globalThis.cache = new Map(); globalThis.bus = new (require('events'))();
+    (() => {
+      const ledger = { years: [[[new Statement()]]] };
+      cache.set('q4', ledger); bus.on('paid', () => ledger);
+    })();
+    require('v8').writeHeapSnapshot('private.heapsnapshot');
+"""], check=True)
+printed = run_for("Statement")[0]
+assert "closure" in printed.split("\nWay ")[2], printed
