@@ -30,7 +30,8 @@ The owner has settled these:
   node that a synthetic root holds, such as V8's list of stack roots.
 - As in Chrome's DevTools, a WeakMap's key keeps the value, and the map's table doesn't.
 - Sizes are exact, though that gives away about how long a string or an array is.
-- The result stays exact for any number of suspects. Nothing warns of its size or limits `--ways`.
+- The result stays exact for any number of suspects. Only the default number of ways is lowered to
+  keep it small. Nothing limits a `--ways` that's given, or warns of the size that it gives.
 - No file maps new ids to old ones, since it would hold original addresses. Suspects are numbered in
   the order given, and a way can be followed back from one in a viewer.
 - The entry stays `entry` unless it's a suspect, even if it's an object with a public name.
@@ -57,6 +58,8 @@ The rest:
 - An edge from an object to itself isn't in the small snapshot, so its name isn't a word that's used.
 - A `--public` FILE needn't be UTF-8, and may be a pipe. It's refused before the snapshot is read.
   A snapshot in UTF-16 or UTF-32 is known for one if it has a byte order mark.
+- The default's 10,000 stand-ins include chains, garbage and each part of one that was split. The
+  message about fewer ways comes last, and only if the run succeeds.
 - A stand-in is split before it reaches 4 GiB, since viewers keep sizes in 32 bits.
 - New ids count up from 1, so one may equal an original id by chance.
 - A pipe doesn't say what file it's fed from. So if the snapshot comes through one, `--out` has to be

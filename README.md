@@ -103,7 +103,7 @@ is for sending on. Typing a name as a suspect doesn't make it public.
 
 ## What the small snapshot has
 - **Every root,** each as a node of its own.
-- **The landmarks:** the suspects, and the objects on up to `--ways` ways to each (4 by default).
+- **The landmarks:** the suspects, and the objects on up to `--ways` ways to each (see below).
   Any other ways are still there, and lead through stand-ins. A way that steps from an object, through
   a backing store, to something that the object also holds directly isn't shown or counted. A weak
   edge doesn't hold.
@@ -116,6 +116,20 @@ names that you haven't made public.
 **What it does reveal** is the shape of those ways, the kinds of their objects and edges, which of
 V8's own roots a root is, how many objects each stand-in has, and exact sizes. So if a suspect is a
 string or an array, its size gives away roughly how long it is.
+
+## How many ways
+Without `--ways`, it uses the largest of 4, 3, 2 and 1 that gives at most 10,000 stand-ins, or 1 if none
+does. The comparison and the small snapshot are then exactly what that `--ways` gives. If it's below 4,
+it says so on standard error, and still exits with 0:
+
+    leakshare: used --ways 1, since more ways would give over 10,000 stand-ins
+
+A `--ways` that you give is always obeyed, with no message.
+
+**Ways that cross can make a result large,** even for a few suspects, since the objects around them are
+then tied to many different sets of landmarks. They can also split a chain's middle into many rows. A
+537 MB ledger, where each transfer points at two earlier ones, gave 65 MB for three suspects with
+`--ways 4`. Without it, it gave 0.3 MB, and trying all four numbers took 9 seconds.
 
 ## Limits
 - **A WeakMap's value counts as kept by its key alone.** So a suspect that owns a WeakMap isn't
@@ -145,8 +159,10 @@ The proofs are about any run that finishes. That a valid snapshot is accepted is
 - Releasing any set of landmarks frees the same suspects and the same number of bytes in both. A
   stand-in is freed exactly if all that it replaces is.
 - Public names don't alter the small heap's nodes, sizes or edges, the ways or the figures.
+- A `--ways` that you give is the one that's used. Without one, it's the largest from 2 to 4 that gives
+  at most 10,000 stand-ins, or else 1 (src/plan.stet), and the output is just what that number gives.
 
-Nothing is proved about how small the result is. Finding the roots and the ways is only tested, and so
+Nothing else is proved about how small the result is. Finding the roots and the ways is only tested, and so
 is that each object shown singly on a way is a landmark. So are the nodes' labels, such as `suspect 2`,
 `private to @4` and `garbage`.
 
@@ -206,8 +222,9 @@ edges and with the classes that you type.
 - Just the ways that repeat a step through a backing store are left out, and the rest keep their
   order. That's compared with a plain filter on generated heaps, and tried on a real snapshot.
 - A WeakMap's key retains its value, in real snapshots from Node 22, however long their names are.
-- The result stays small however long the ways are and however they cross, and no stand-in of several
-  objects reaches 4 GiB.
+- The result stays small however long the ways are through a list, a ladder or a braid, and no stand-in
+  of several objects reaches 4 GiB.
+- The message about `--ways` comes just when the default is below 4, and names the number used.
 - A snapshot that's truncated, inconsistent or not valid JSON is refused, and so is a FILE that can't
   be used. The original is never replaced or added to, and a crash or a failing disk leaves the old
   output or the whole new one.
@@ -216,8 +233,9 @@ The output follows V8's layout, but hasn't been tried in Chrome's DevTools.
 
 ## The code
 src/shrink.stet runs the steps in order: `ways` finds the ways, `outline` picks the landmarks and
-chains, `components`, `signature` and `places` decide what's merged, `small` builds the heap, `kept`
-picks its names, `writer` writes it and `comparison` checks it. `reader` is the only step that sees the
-original's strings. It looks them up in `words`, and keeps just the public `names`, and the id that
-`classes` finds for each class that you typed. `share` makes all that's sent on. `reach`, `merging` and
-src/proofs/ are only for the proofs.
+chains, and `components`, `signature` and `places` decide what's merged. `plan` repeats those with fewer
+ways if need be. Then `small` builds the heap, `kept` picks its names, `writer` writes it and
+`comparison` checks it. `reader` is the only step that sees the original's strings. It looks them up in
+`words`, and keeps just the public `names`, and the id that `classes` finds for each class that you
+typed. `share` makes all that's sent on. `formats` tells whether another file could be a copy of the
+original. `reach`, `merging` and src/proofs/ are only for the proofs.

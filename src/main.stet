@@ -1,7 +1,9 @@
 // leakshare SNAPSHOT SUSPECT... --out FILE [--public FILE]...
 import cli
 import io
+import system
 import ./formats
+import ./plan { max_stand_ins, usual_way_limit }
 import ./reader { Snapshot }
 import ./share
 import ./suspects
@@ -35,11 +37,13 @@ type Suspects = List<suspects.Suspect> where it.size > 0
 // Shrinks a V8 heap snapshot to a small one with no contents, which keeps the suspects for the same
 // reasons, and prints a comparison of the two. A class stands for the lowest id among its objects
 // that aren't prototypes, and the comparison names the class only if it's a --public word.
+// Without --ways, it uses the largest of 4, 3, 2 and 1 that gives at most 10,000 stand-ins, or 1 if
+// none does, and says so on standard error if that's below 4.
 data Options {
   snapshot: cli.FileOrDash,  // a .heapsnapshot file, or - for standard input
   suspects: Suspects,        // an object that may have leaked, by id (@1234) or class (Statement)
   out: cli.File,             // where to save the small snapshot
-  ways: WayLimit = 4,        // how many ways to each suspect to show object by object
+  ways: WayLimit?,           // how many ways to each suspect to show object by object
   public: List<cli.File>,    // any text whose words may be shown as names
 }
 
@@ -183,6 +187,12 @@ fn run(options: Options) {
 
   io.write_stdout(shared.comparison) catch e {
     fail Failure { exit: :not_saved, message: "the comparison is incomplete: {e}" }
+  }
+
+  if options.ways is none and shared.way_limit < usual_way_limit {
+    why: LogLine =
+      "more ways would give over {system.unquoted_line(max_stand_ins.with_commas())} stand-ins"
+    tell(options, "used --ways {shared.way_limit}, since {why}")
   }
 }
 

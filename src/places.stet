@@ -23,6 +23,8 @@ pub spec fn Places.is_shown(self, node: Int) -> Bool {
     and every other, other_place in @of_node { other == node or other_place != place }
 }
 
+pub fn Places.stand_in_count(self) -> Int { @roles.count(role => role is :stand_in(_)) }
+
 const unplaced: u32 = 0xffff_ffff
 
 // Viewers keep a size in 32 bits, so a heavier stand-in is split.

@@ -6,7 +6,7 @@ import ./shrink { Shrunk }
 import ./suspects { Suspect }
 import ./ways { WayLimit }
 
-pub data Shared { snapshot: Text, comparison: Text }
+pub data Shared { snapshot: Text, comparison: Text, way_limit: WayLimit }
 
 fn nodes_of(private: Snapshot, named: [Suspect]) -> List<Int> {
   suspects.find(private.ids, suspects.ids_of(named, private.class_ids))
@@ -25,7 +25,7 @@ fn classes_shown(shrunk: Shrunk, by_class: [Bool]) -> List<Text?> {
   })
 }
 
-pub fn share(private: Snapshot, named: [Suspect], way_limit: WayLimit) -> Shared uses nothing {
+pub fn share(private: Snapshot, named: [Suspect], way_limit: WayLimit?) -> Shared uses nothing {
   spec made = shrink.shrink(private.heap, nodes_of(private, named), way_limit, private.names)
   claim if succeeds {
     result.snapshot == made.snapshot
@@ -36,7 +36,7 @@ pub fn share(private: Snapshot, named: [Suspect], way_limit: WayLimit) -> Shared
   shrunk = shrink.shrink(private.heap, nodes_of(private, named), way_limit, private.names)
   classes = classes_shown(shrunk, is_by_class(named))
   comparison = report.write(shrunk, classes, lists_words: private.names is not none)
-  Shared { comparison, snapshot: shrunk.snapshot }
+  Shared { comparison, snapshot: shrunk.snapshot, way_limit: shrunk.way_limit }
 }
 
 // All that may be revealed, apart from public names. The fields are listed so that a new one isn't
@@ -58,7 +58,7 @@ pub proof fn only_the_shape_and_public_names_are_shared(
   first_named: [Suspect],
   second: Snapshot,
   second_named: [Suspect],
-  way_limit: WayLimit,
+  way_limit: WayLimit?,
 ) {
   require have_same_shape(first.heap, second.heap) and identical(first.names, second.names)
   claim if share(first, first_named, way_limit) returns one
@@ -68,5 +68,13 @@ pub proof fn only_the_shape_and_public_names_are_shared(
       and if first.names is none or is_by_class(first_named) == is_by_class(second_named) {
         one.comparison == other.comparison
       }
+  }
+}
+
+// Leaving out --ways gives just what giving the number that was used does.
+pub proof fn the_default_is_one_of_the_limits(private: Snapshot, named: [Suspect]) {
+  claim if share(private, named, none) returns by_default
+      and share(private, named, by_default.way_limit) returns given {
+    by_default == given
   }
 }

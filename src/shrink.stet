@@ -4,8 +4,7 @@ import ./heap { Heap, entry }
 import ./kept { Kept }
 import ./merging { collects_alike, places_in, survives, surviving_bytes }
 import ./names { Names }
-import ./outline { Outline }
-import ./places { Places }
+import ./plan { Plan }
 import ./reach { has_edge, leads_to }
 import ./reader
 import ./scanner { Chunks }
@@ -20,6 +19,7 @@ pub data Shrunk {
   names: Kept,
   roots: List<Int>,
   suspects: List<Int>,
+  way_limit: WayLimit,  // the one that was used
   ways: List<List<Way>>,
   comparison: Comparison,
   landmarks: List<Int>,  // the entry, the suspects and what's shown of their ways, in the original
@@ -28,7 +28,7 @@ pub data Shrunk {
 pub fn shrink(
   original: Heap,
   suspects: [Int],
-  way_limit: WayLimit,
+  way_limit: WayLimit?,
   public: Names? = none,
 ) -> Shrunk {
   spec small = result.small.heap
@@ -72,6 +72,13 @@ pub fn shrink(
     }
   }
 
+  // A limit that's given is obeyed. Without one, the result is small unless one way is too many.
+  claim if way_limit is some(given) {
+    result.way_limit == given
+  } else {
+    result.way_limit == 1 or result.small.places.stand_in_count() <= 10_000
+  }
+
   claim if public is none { result.names.objects.is_empty() }
   claim result.snapshot == writer.write(result.small, result.names)
 
@@ -80,10 +87,14 @@ pub fn shrink(
     and has_same_sizes_and_edges(saved.heap, small)
 
   roots = original.roots()
-  found = ways.find(original, roots, suspects, way_limit)
-  chosen = Outline.of(suspects, found.flat_map(to_suspect => to_suspect))
-  made = Small.of(original, Places.of(original, roots, suspects, chosen))
-  proof collects_alike(original, chosen.landmarks, made.places.of_node, made.heap)
+  Plan { way_limit: used, ways: found, landmarks, places: placed } = if way_limit is some(given) {
+    Plan.of(original, roots, suspects, given)
+  } else {
+    Plan.by_default(original, roots, suspects)
+  }
+
+  made = Small.of(original, placed)
+  proof collects_alike(original, landmarks, made.places.of_node, made.heap)
   shown = if public is some(found_names) {
     Kept.of(original, found_names, made.places)
   } else {
@@ -108,16 +119,17 @@ pub fn shrink(
     names: shown,
     roots: small_roots,
     suspects: small_suspects,
+    way_limit: used,
     ways: small_ways,
     comparison: compared,
-    landmarks: chosen.landmarks,
+    landmarks,
   }
 }
 
 pub proof fn names_alter_nothing_else(
   original: Heap,
   suspects: [Int],
-  way_limit: WayLimit,
+  way_limit: WayLimit?,
   public: Names,
 ) {
   claim if shrink(original, suspects, way_limit) returns plain
