@@ -161,10 +161,11 @@ The proofs are about any run that finishes. That a valid snapshot is accepted is
 - Public names don't alter the small heap's nodes, sizes or edges, the ways or the figures.
 - A `--ways` that you give is the one that's used. Without one, it's the largest from 2 to 4 that gives
   at most 10,000 stand-ins, or else 1 (src/plan.stet), and the output is just what that number gives.
+  Counting the stand-ins is only tested.
 
-Nothing else is proved about how small the result is. Finding the roots and the ways is only tested, and so
-is that each object shown singly on a way is a landmark. So are the nodes' labels, such as `suspect 2`,
-`private to @4` and `garbage`.
+Nothing else is proved about how small the result is. Finding the roots and the ways is only tested,
+and so is that each object shown singly on a way is a landmark. So are the nodes' labels, such as
+`suspect 2`, `private to @4` and `garbage`.
 
 **Proved about a class name** (src/classes.stet, src/suspects.stet): it stands for the lowest id among
 the nodes of kind `object` that the reader matched with it, leaving out just those that a property edge

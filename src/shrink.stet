@@ -72,11 +72,12 @@ pub fn shrink(
     }
   }
 
-  // A limit that's given is obeyed. Without one, the result is small unless one way is too many.
+  // A limit that's given is obeyed. The default is small, unless even one way is too many.
   claim if way_limit is some(given) {
     result.way_limit == given
   } else {
-    result.way_limit == 1 or result.small.places.stand_in_count() <= 10_000
+    result.way_limit == Plan.by_default(original, original.roots(), suspects).way_limit
+      and (result.way_limit == 1 or result.small.places.stand_in_count() <= 10_000)
   }
 
   claim if public is none { result.names.objects.is_empty() }
