@@ -89,9 +89,9 @@ fn edge_name(edit rng: Rng, link: Link, from_kind: Kind, id: Int) -> Text {
 }
 
 // V8 keeps each string once, so one that means something in one place may be used in another.
-type Strings { positions: Map<Text, Int> = Map() }
+pub data Strings { positions: Map<Text, Int> = Map() }
 
-fn Strings.position_of(edit self, text: Str) -> Int {
+pub fn Strings.position_of(edit self, text: Str) -> Int {
   @positions.get_or_insert(text, @positions.size)
 }
 

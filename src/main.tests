@@ -5,6 +5,7 @@ import server/scenarios {
   CommandResult, check_all_or_nothing, read_file, run_command, start_command, write_file,
 }
 import ./disguise { Meanings, private_id, private_snapshot }
+import ./end_to_end/samples { Node, snapshot_of, snapshot_of_rows }
 import ./heap { EdgeKind, Kind }
 import ./scanner { Chunks }
 import ./sketch { Link, Sketch, chain }
@@ -253,26 +254,20 @@ test "whatever fails, the output is the old file or the whole new one" with scen
   with_tool(() => check_all_or_nothing("in @7012 -o out"))
 }
 
-// A snapshot in V8's layout, given the items of its three lists.
-fn snapshot_of(nodes: Str, edges: Str, strings: Str) -> Text {
-  (node_count, edge_count) = (nodes.split(',').count() / 7, edges.split(',').count() / 3)
-  """
-    {writer.opening()}"node_count":{node_count},"edge_count":{edge_count}},
-    "nodes":[{nodes}],"edges":[{edges}],"strings":[{strings}]}
-    """
-}
-
 test "public names are shown on the ways, and the words used come last" with scenarios {
-  original = snapshot_of(
-    "9,0,1001,0,1,0,0, 3,2,1003,32,1,0,0, 3,4,1005,56,1,0,0, 3,6,1007,120,1,0,0, "
-      + "3,8,1009,16,1,0,0, 5,9,1011,64,1,0,0, 3,11,1013,40,1,0,0, 3,13,1015,48,2,0,0, "
-      + "3,8,1017,24,1,0,0, 3,16,1019,72,1,0,0, 2,18,1021,2000,0,0,0",
-    "5,1,7, 2,3,14, 2,5,21, 2,7,28, 1,733,35, 3,10,42, 0,12,49, 2,14,21, 2,15,56, 1,0,63, "
-      + "2,17,70",
-    `"", "1", "global", "tenants", "Object", "AnnLee", "Pool", "listeners", "Array", `
-      + `"onDrain", "context", "system / Context", "client", "Client", "pool", "results", `
-      + `"RoyaltyStatement", "payee", "Ann Lee, GB29NWBK"`,
-  )
+  original = snapshot_of([
+    Node(1001, :synthetic, "", 0, [:shortcut("1", 1003)]),
+    Node(1003, :object, "global", 32, [:property("tenants", 1005)]),
+    Node(1005, :object, "Object", 56, [:property("AnnLee", 1007)]),
+    Node(1007, :object, "Pool", 120, [:property("listeners", 1009)]),
+    Node(1009, :object, "Array", 16, [:element(733, 1011)]),
+    Node(1011, :closure, "onDrain", 64, [:internal("context", 1013)]),
+    Node(1013, :object, "system / Context", 40, [:context("client", 1015)]),
+    Node(1015, :object, "Client", 48, [:property("pool", 1007), :property("results", 1017)]),
+    Node(1017, :object, "Array", 24, [:element(0, 1019)]),
+    Node(1019, :object, "RoyaltyStatement", 72, [:property("payee", 1021)]),
+    Node(1021, :string, "Ann Lee, GB29NWBK", 2000),
+  ])
   expected = """
     Collecting either snapshot treats the suspects alike. Each @id is the small snapshot's.
 
@@ -329,13 +324,16 @@ test "public names are shown on the ways, and the words used come last" with sce
 }
 
 test "only a whole public word names anything, and only an object or a field" with scenarios {
-  original = snapshot_of(
-    "9,0,1001,0,1,0,0, 3,2,1003,32,2,0,0, 3,5,1005,40,1,0,0, 6,7,1007,48,1,0,0, "
-      + "4,7,1009,56,1,0,0, 3,8,1011,64,1,0,0, 3,10,1013,72,1,0,0, 2,7,1015,80,0,0,0",
-    "5,1,7, 2,3,14, 6,4,49, 2,6,21, 3,4,28, 5,4,35, 2,9,42, 2,11,49",
-    `"", "1", "Global", "4711", "head", "Pooled", "get head", "Pool", "lives", "9lives", `
-      + `"Pool Client", "Head"`,
-  )
+  original = snapshot_of([
+    Node(1001, :synthetic, "", 0, [:shortcut("1", 1003)]),
+    Node(1003, :object, "Global", 32, [:property("4711", 1005), :weak("head", 1015)]),
+    Node(1005, :object, "Pooled", 40, [:property("get head", 1007)]),
+    Node(1007, :regexp, "Pool", 48, [:internal("head", 1009)]),
+    Node(1009, :code, "Pool", 56, [:shortcut("head", 1011)]),
+    Node(1011, :object, "lives", 64, [:property("9lives", 1013)]),
+    Node(1013, :object, "Pool Client", 72, [:property("Head", 1015)]),
+    Node(1015, :string, "Pool", 80),
+  ])
   expected = """
     Collecting either snapshot treats the suspects alike. Each @id is the small snapshot's.
 
@@ -371,13 +369,23 @@ test "only a whole public word names anything, and only an object or a field" wi
 }
 
 test "fields may be private or symbols, and several may lead to one object" with scenarios {
-  original = snapshot_of(
-    "9,0,1001,0,1,0,0, 3,2,1003,32,2,0,0, 3,5,1005,40,5,0,0, 8,10,1007,1048,2,0,0, "
-      + "5,13,1009,56,1,0,0, 2,13,1011,64,0,0,0",
-    "5,1,7, 2,3,14, 2,4,14, 2,6,21, 2,7,21, 2,8,21, 0,8,21, 0,9,21, 2,11,28, 2,12,28, " + "2,14,35",
-    `"", "1", "Window", "<symbol kQueue>", "<symbol iban>", "$Queue_2", "tail", "Ann", `
-      + `"head", "Z", "Socket", "#job", "#cents", "run", "job"`,
-  )
+  original = snapshot_of([
+    Node(1001, :synthetic, "", 0, [:shortcut("1", 1003)]),
+    Node(1003, :object, "Window", 32, [
+      :property("<symbol kQueue>", 1005),
+      :property("<symbol iban>", 1005),
+    ]),
+    Node(1005, :object, "$Queue_2", 40, [
+      :property("tail", 1007),
+      :property("Ann", 1007),
+      :property("head", 1007),
+      :context("head", 1007),
+      :context("Z", 1007),
+    ]),
+    Node(1007, :native, "Socket", 1048, [:property("#job", 1009), :property("#cents", 1009)]),
+    Node(1009, :closure, "run", 56, [:property("job", 1011)]),
+    Node(1011, :string, "run", 64),
+  ])
   expected = """
     Collecting either snapshot treats the suspects alike. Each @id is the small snapshot's.
 
@@ -415,16 +423,23 @@ test "fields may be private or symbols, and several may lead to one object" with
 }
 
 test "a stand-in is never named, and the words inside it aren't used" with scenarios {
-  original = snapshot_of(
-    "9,0,1001,0,1,0,0, 3,2,1003,8,1,0,0, 3,4,1005,16,1,0,0, 3,4,1007,24,1,0,0, "
-      + "3,4,1009,32,1,0,0, 3,4,1011,40,1,0,0, 3,4,1013,48,1,0,0, 3,7,1015,56,1,0,0, "
-      + "3,4,1017,64,1,0,0, 3,4,1019,72,1,0,0, 3,4,1021,80,1,0,0, 3,4,1023,88,1,0,0, "
-      + "3,9,1025,200,1,0,0, 3,11,1027,4096,0,0,0, 3,12,1029,300,0,0,0",
-    "5,1,7, 2,3,14, 2,3,21, 2,3,28, 2,5,35, 2,3,42, 2,6,49, 2,3,56, 2,8,63, 2,3,70, 2,3,77, "
-      + "2,3,84, 2,10,91",
-    `"", "1", "global", "next", "Cell", "into", "inner", "Hidden", "out", "Job", "data", `
-      + `"Buffer", "Lost"`,
-  )
+  original = snapshot_of([
+    Node(1001, :synthetic, "", 0, [:shortcut("1", 1003)]),
+    Node(1003, :object, "global", 8, [:property("next", 1005)]),
+    Node(1005, :object, "Cell", 16, [:property("next", 1007)]),
+    Node(1007, :object, "Cell", 24, [:property("next", 1009)]),
+    Node(1009, :object, "Cell", 32, [:property("into", 1011)]),
+    Node(1011, :object, "Cell", 40, [:property("next", 1013)]),
+    Node(1013, :object, "Cell", 48, [:property("inner", 1015)]),
+    Node(1015, :object, "Hidden", 56, [:property("next", 1017)]),
+    Node(1017, :object, "Cell", 64, [:property("out", 1019)]),
+    Node(1019, :object, "Cell", 72, [:property("next", 1021)]),
+    Node(1021, :object, "Cell", 80, [:property("next", 1023)]),
+    Node(1023, :object, "Cell", 88, [:property("next", 1025)]),
+    Node(1025, :object, "Job", 200, [:property("data", 1027)]),
+    Node(1027, :object, "Buffer", 4096),
+    Node(1029, :object, "Lost", 300),
+  ])
   expected = """
     Collecting either snapshot treats the suspects alike. Each @id is the small snapshot's.
 
@@ -483,11 +498,11 @@ test "a --public file that can't be used is named, and nothing is saved" with sc
 
 // The global object's field AnnLee holds a Payee.
 fn payee() -> Text {
-  snapshot_of(
-    "9,0,1001,0,1,0,0, 3,2,1003,32,1,0,0, 3,4,1005,40,0,0,0",
-    "5,1,7, 2,3,14",
-    `"", "1", "global", "AnnLee", "Payee"`,
-  )
+  snapshot_of([
+    Node(1001, :synthetic, "", 0, [:shortcut("1", 1003)]),
+    Node(1003, :object, "global", 32, [:property("AnnLee", 1005)]),
+    Node(1005, :object, "Payee", 40),
+  ])
 }
 
 test "a copy of the original isn't taken as --public, though it's laid out differently"
@@ -583,11 +598,11 @@ test "other JSON, and code that reads snapshots, can be --public" with scenarios
 }
 
 test "a snapshot that isn't valid JSON is refused, and nothing is saved" with scenarios {
-  original = snapshot_of(
-    "9,0,1001,0,1,0,0, 3,2,1003,32,1,0,0, 2,4,1005,40,0,0,0",
-    "5,1,7, 2,3,14",
-    `"", "1", "global", "payee", "Ann Lee"`,
-  )
+  original = snapshot_of([
+    Node(1001, :synthetic, "", 0, [:shortcut("1", 1003)]),
+    Node(1003, :object, "global", 32, [:property("payee", 1005)]),
+    Node(1005, :string, "Ann Lee", 40),
+  ])
   with_tool(() => {
     for (good, bad) in [("Ann Lee", `Ann\qLee`), ("Ann Lee", "Ann\u{0}Lee"), ("[5,", "[05,")] {
       ran = run_command("- @1005 -o out", input: original.replace(good, bad))
@@ -632,18 +647,18 @@ fn named_at_random(seed: u64) -> Saved {
 // Node n has the id n ^ id_mask.
 fn Saved.text(self, id_mask: Int = 0) -> Text {
   position = Map.of(spellings, text => (text, spellings.find(text) else 0))
-  var nodes = List<Text>(), edges = List<Text>()
+  var nodes = List<Int>(), edges = List<Int>()
   for node, kind in @drawn.kinds {
     count = @drawn.links.count(link => link.from == node)
     id = node ^ id_mask
-    nodes.push("{Int(kind)},{position[@names[node]]},{id},{@drawn.sizes[node]},{count},0,0")
+    nodes.extend([Int(kind), position[@names[node]], id, @drawn.sizes[node], count, 0, 0])
   }
 
   for at, link in @drawn.links {
-    edges.push("{Int(link.kind)},{position[@link_names[at]]},{7 * link.to}")
+    edges.extend([Int(link.kind), position[@link_names[at]], 7 * link.to])
   }
 
-  snapshot_of(nodes.join(","), edges.join(","), spellings.map(text => json.quote(text)).join(","))
+  snapshot_of_rows(nodes, edges, spellings)
 }
 
 // The ticket's rules, applied to a run that had no --public.
@@ -769,16 +784,27 @@ test "just the public names are added, and the words used give the same output" 
 // Three objects are Statements, and the second has the lowest id. A closure, a string and a native
 // object have that name too, with lower ids. The only Client is a closure.
 fn statements() -> Text {
-  snapshot_of(
-    "9,0,1001,0,1,0,0, 3,2,1003,32,5,0,0, 5,8,1005,64,1,0,0, 2,8,1007,24,0,0,0, "
-      + "8,8,1009,8,0,0,0, 3,10,1011,16,2,0,0, 3,8,1031,72,0,0,0, 3,8,1021,80,1,0,0, "
-      + "3,8,1041,88,0,0,0, 2,12,1023,2000,0,0,0, 3,13,1051,120,2,0,0, 8,16,1053,40,0,0,0, "
-      + "5,17,1055,56,0,0,0",
-    "5,1,7, 2,3,14, 2,4,28, 2,5,35, 2,6,70, 2,7,84, 3,9,21, 1,0,42, 1,1,56, 2,11,63, 2,14,49, "
-      + "2,15,77",
-    `"", "1", "global", "make", "handle", "all", "pool", "open", "Statement", "name", `
-      + `"Statements", "payee", "Ann Lee, GB29NWBK", "Pool", "last", "socket", "Socket", "Client"`,
-  )
+  snapshot_of([
+    Node(1001, :synthetic, "", 0, [:shortcut("1", 1003)]),
+    Node(1003, :object, "global", 32, [
+      :property("make", 1005),
+      :property("handle", 1009),
+      :property("all", 1011),
+      :property("pool", 1051),
+      :property("open", 1055),
+    ]),
+    Node(1005, :closure, "Statement", 64, [:internal("name", 1007)]),
+    Node(1007, :string, "Statement", 24),
+    Node(1009, :native, "Statement", 8),
+    Node(1011, :object, "Statements", 16, [:element(0, 1031), :element(1, 1041)]),
+    Node(1031, :object, "Statement", 72),
+    Node(1021, :object, "Statement", 80, [:property("payee", 1023)]),
+    Node(1041, :object, "Statement", 88),
+    Node(1023, :string, "Ann Lee, GB29NWBK", 2000),
+    Node(1051, :object, "Pool", 120, [:property("last", 1021), :property("socket", 1053)]),
+    Node(1053, :native, "Socket", 40),
+    Node(1055, :closure, "Client", 56),
+  ])
 }
 
 test "a class that isn't public gives just what its object's id does, and so isn't revealed"
@@ -899,11 +925,13 @@ test "ids and classes can be mixed, and only a class is named in its row" with s
 }
 
 test "a class may stand for an object that doesn't survive" with scenarios {
-  original = snapshot_of(
-    "9,0,1,0,1,0,0, 3,2,3,32,1,0,0, 3,4,101,48,0,0,0, 3,4,99,40,0,0,0, 3,5,7,24,2,0,0",
-    "5,1,7, 2,3,28, 2,6,14, 6,7,21",
-    `"", "1", "global", "queue", "$Job_2", "Queue", "head", "old"`,
-  )
+  original = snapshot_of([
+    Node(1, :synthetic, "", 0, [:shortcut("1", 3)]),
+    Node(3, :object, "global", 32, [:property("queue", 7)]),
+    Node(101, :object, "$Job_2", 48),
+    Node(99, :object, "$Job_2", 40),
+    Node(7, :object, "Queue", 24, [:property("head", 101), :weak("old", 99)]),
+  ])
   expected = """
     Collecting either snapshot treats the suspects alike. Each @id is the small snapshot's.
 
@@ -940,14 +968,25 @@ test "a class may stand for an object that doesn't survive" with scenarios {
 // The Statements @1007 and @1011 are prototypes, and so is the only Base. Only a context edge
 // called `prototype` leads to the Statement @1019.
 fn subclasses() -> Text {
-  snapshot_of(
-    "9,0,1001,0,1,0,0, 3,2,1003,32,4,0,0, 5,3,1005,64,2,0,0, 3,9,1007,24,0,0,0, "
-      + "3,10,1009,40,1,0,0, 3,9,1011,56,0,0,0, 5,5,1013,64,1,0,0, 3,12,1015,24,0,0,0, "
-      + "3,13,1017,48,1,0,0, 3,9,1019,104,1,0,0, 1,15,1021,640000,0,0,0, 3,9,1023,112,0,0,0",
-    "5,1,7, 2,3,14, 2,4,28, 2,5,42, 2,6,77, 2,7,21, 3,8,56, 2,11,35, 2,7,49, 0,7,63, 3,14,70",
-    `"", "1", "global", "Monthly", "weekly", "Sub", "last", "prototype", "context", "Statement", `
-      + `"Weekly", "__proto__", "Base", "system / Context", "elements", "(object elements)"`,
-  )
+  snapshot_of([
+    Node(1001, :synthetic, "", 0, [:shortcut("1", 1003)]),
+    Node(1003, :object, "global", 32, [
+      :property("Monthly", 1005),
+      :property("weekly", 1009),
+      :property("Sub", 1013),
+      :property("last", 1023),
+    ]),
+    Node(1005, :closure, "Monthly", 64, [:property("prototype", 1007), :internal("context", 1017)]),
+    Node(1007, :object, "Statement", 24),
+    Node(1009, :object, "Weekly", 40, [:property("__proto__", 1011)]),
+    Node(1011, :object, "Statement", 56),
+    Node(1013, :closure, "Sub", 64, [:property("prototype", 1015)]),
+    Node(1015, :object, "Base", 24),
+    Node(1017, :object, "system / Context", 48, [:context("prototype", 1019)]),
+    Node(1019, :object, "Statement", 104, [:internal("elements", 1021)]),
+    Node(1021, :array, "(object elements)", 640000),
+    Node(1023, :object, "Statement", 112),
+  ])
 }
 
 test "a class doesn't stand for a prototype" with scenarios {
@@ -1078,17 +1117,24 @@ test "a class gives what the lowest id of its instances does, but for a public n
 
 // A Map and a listener both keep the ledger, and the statement is at `ledger.years[0][0][0]`.
 test "a step through an array's own backing store isn't another way" with scenarios {
-  original = snapshot_of(
-    "9,0,1001,0,1,0,0, 3,2,1003,32,2,0,0, 3,5,1005,32,1,0,0, 1,0,1007,152,1,0,0, "
-      + "3,8,1009,40,1,0,0, 3,10,1011,32,2,0,0, 3,10,1013,32,2,0,0, 3,10,1015,32,2,0,0, "
-      + "3,12,1017,104,0,0,0, 3,13,1019,96,1,0,0, 3,15,1021,24,1,0,0, 5,17,1023,56,1,0,0, "
-      + "3,19,1025,48,1,0,0, 1,21,1027,24,1,0,0, 1,21,1029,24,1,0,0, 1,21,1031,24,1,0,0",
-    "5,1,7, 2,3,14, 2,4,63, 3,6,21, 3,7,28, 2,9,35, 1,0,42, 3,11,91, 1,0,49, 3,11,98, 1,0,56, "
-      + "3,11,105, 2,14,70, 2,16,77, 3,18,84, 0,20,28, 3,22,42, 3,22,49, 3,22,56",
-    `"", "1", "global", "cache", "bus", "Map", "table", "4", "Ledger", "years", "Array", `
-      + `"elements", "Statement", "EventEmitter", "_events", "Object", "paid", "onPaid", `
-      + `"context", "system / Context", "ledger", "(object elements)", "0"`,
-  )
+  original = snapshot_of([
+    Node(1001, :synthetic, "", 0, [:shortcut("1", 1003)]),
+    Node(1003, :object, "global", 32, [:property("cache", 1005), :property("bus", 1019)]),
+    Node(1005, :object, "Map", 32, [:internal("table", 1007)]),
+    Node(1007, :array, "", 152, [:internal("4", 1009)]),
+    Node(1009, :object, "Ledger", 40, [:property("years", 1011)]),
+    Node(1011, :object, "Array", 32, [:element(0, 1013), :internal("elements", 1027)]),
+    Node(1013, :object, "Array", 32, [:element(0, 1015), :internal("elements", 1029)]),
+    Node(1015, :object, "Array", 32, [:element(0, 1017), :internal("elements", 1031)]),
+    Node(1017, :object, "Statement", 104),
+    Node(1019, :object, "EventEmitter", 96, [:property("_events", 1021)]),
+    Node(1021, :object, "Object", 24, [:property("paid", 1023)]),
+    Node(1023, :closure, "onPaid", 56, [:internal("context", 1025)]),
+    Node(1025, :object, "system / Context", 48, [:context("ledger", 1009)]),
+    Node(1027, :array, "(object elements)", 24, [:internal("0", 1013)]),
+    Node(1029, :array, "(object elements)", 24, [:internal("0", 1015)]),
+    Node(1031, :array, "(object elements)", 24, [:internal("0", 1017)]),
+  ])
   expected = """
     Collecting either snapshot treats the suspects alike. Each @id is the small snapshot's.
 
@@ -1138,15 +1184,21 @@ test "a step through an array's own backing store isn't another way" with scenar
 
 // Two arrays hold the suspect. A pool has it in its table, and has a weak edge to it.
 test "a backing store is a way if its owner's own edge is weak" with scenarios {
-  original = snapshot_of(
-    "9,0,1001,0,1,0,0, 3,2,1003,32,3,0,0, 3,6,1005,32,2,0,0, 3,6,1007,40,2,0,0, "
-      + "3,8,1009,48,2,0,0, 1,0,1011,16,1,0,0, 1,0,1013,24,1,0,0, 1,0,1015,56,1,0,0, "
-      + "3,12,1017,104,0,0,0",
-    "5,1,7, 2,3,14, 2,4,21, 2,5,28, 1,0,56, 3,7,35, 1,0,56, 3,7,42, 6,9,56, 3,10,49, 3,11,56, "
-      + "3,11,56, 3,11,56",
-    `"", "1", "global", "a", "b", "c", "Array", "elements", "Pool", "last", "table", "0", `
-      + `"Statement"`,
-  )
+  original = snapshot_of([
+    Node(1001, :synthetic, "", 0, [:shortcut("1", 1003)]),
+    Node(1003, :object, "global", 32, [
+      :property("a", 1005),
+      :property("b", 1007),
+      :property("c", 1009),
+    ]),
+    Node(1005, :object, "Array", 32, [:element(0, 1017), :internal("elements", 1011)]),
+    Node(1007, :object, "Array", 40, [:element(0, 1017), :internal("elements", 1013)]),
+    Node(1009, :object, "Pool", 48, [:weak("last", 1017), :internal("table", 1015)]),
+    Node(1011, :array, "", 16, [:internal("0", 1017)]),
+    Node(1013, :array, "", 24, [:internal("0", 1017)]),
+    Node(1015, :array, "", 56, [:internal("0", 1017)]),
+    Node(1017, :object, "Statement", 104),
+  ])
   expected = """
     Collecting either snapshot treats the suspects alike. Each @id is the small snapshot's.
 
