@@ -5,7 +5,10 @@ import server/scenarios {
   CommandResult, check_all_or_nothing, read_file, run_command, start_command, write_file,
 }
 import ./disguise { Meanings, private_id, private_snapshot }
-import ./end_to_end/samples { Node, snapshot_of, snapshot_of_rows }
+import ./end_to_end/named_sketch { NamedSketch }
+import ./end_to_end/printed { Printed, place_on, single_spaced }
+import ./end_to_end/samples { Node, snapshot_of }
+import ./end_to_end/saved { Saved }
 import ./heap { EdgeKind, Kind }
 import ./scanner { Chunks }
 import ./sketch { Link, Sketch, chain }
@@ -88,38 +91,6 @@ test "heaps that differ only in their contents give the very same output" (
   })
 }
 
-// A saved snapshot as any JSON parser sees it, without our reader.
-data Saved { drawn: Sketch, names: List<Text>, link_names: List<Text> = [] }
-
-fn Saved.parse(text: Str) -> Saved {
-  file = json.parse(text)
-  strings = file.at("strings").decode<List<Text>>()
-  edges = file.at("edges").decode<List<Size>>()
-  var saved = Saved { drawn: Sketch { kinds: [], sizes: [], links: [] }, names: [] }
-  for row in file.at("nodes").decode<List<Size>>().chunks(7) {
-    from = saved.names.size
-    expect row[2] == from + 1
-    saved.names.push(strings[row[1]])
-    saved.drawn.kinds.push(Kind.all[row[0]])
-    saved.drawn.sizes.push(row[3])
-    for _ in 0..row[4] {
-      at = 3 * saved.drawn.links.size
-      saved.drawn.links.push(Link { from, to: edges[at + 2] / 7, kind: EdgeKind.all[edges[at]] })
-      is_index = EdgeKind.all[edges[at]] is :element | :hidden
-      saved.link_names.push(if is_index { "{edges[at + 1]}" } else { strings[edges[at + 1]] })
-    }
-  }
-
-  saved
-}
-
-// The places of the single objects that the comparison lists on the ways.
-fn shown_on_ways(comparison: Str) -> List<Int> {
-  steps =
-    comparison.lines().filter(line => line.starts_with("  @") and not line.contains("chain of"))
-  steps.map(line => (line.trim().cut(' ').0.trim_prefix("@").to_int() else panic("no id")) - 1)
-}
-
 // Node n weighs 2^n bytes here, so a size in the saved file spells out which nodes it replaces.
 test "the saved file counts each object once, and collects as the original does" (seed: u64)
     with scenarios {
@@ -130,7 +101,7 @@ test "the saved file counts each object once, and collects as the original does"
     ids = suspects.map(node => "@{private_id(node, seed)}").join(" ")
     input = private_snapshot(drawn, seed, Meanings.random(drawn, seed))
     ran = run_command("- {ids} -o out --ways {1 + seed % 4}", input)
-    Saved { drawn: small, names, .. } = Saved.parse(read_file("out") else "")
+    Saved { small, names, .. } = Saved.parse(read_file("out") else "")
 
     expect small.sizes.sum() == drawn.sizes.sum()
     place_of = drawn.sizes.map(bit => {
@@ -157,7 +128,7 @@ test "the saved file counts each object once, and collects as the original does"
       }
     }
 
-    shown = shown_on_ways(ran.stdout)
+    shown = Printed.parse(ran.stdout).single_places()
     for place in shown {
       released = [place, shown[Int(seed % 97) % shown.size]]
       is_kept = small.kept_by(0, released)
@@ -614,61 +585,16 @@ test "a snapshot that isn't valid JSON is refused, and nothing is saved" with sc
   })
 }
 
-// Some of these are made of public words, and the others come close. Every kind of node and edge
-// uses them, and so they're also the contents of strings and the targets of indexes.
-const spellings: List<Text> = [
-  "Pool", "head", "Z", "$a_1", "object", "#head", "#Z", "<symbol head>", "<symbol Pool>", "Ann",
-  "#Ann", "pool", "Pool head", "head, Z", "4711", "", "é", "prototype", "__proto__", "Prototype",
-  "#prototype", "__proto__s",
-]
-
-// A heap whose node n weighs 2^n bytes, with several links between some of its nodes.
-fn named_at_random(seed: u64) -> Saved {
-  var drawn = Sketch.random(seed), rng = random.new(seed)
-  drawn.sizes = List.filled_by(drawn.sizes.size, node => Size(1 << node))
-  for edit kind in drawn.kinds {
-    if rng.below(2) == 0 { kind = [Kind.object, :closure, :native][rng.below(3)] }
-  }
-
-  for link in copy drawn.links {
-    for _ in 0..rng.below(4) {
-      drawn.links.push(Link { ..link, kind: EdgeKind.all[rng.below(EdgeKind.all.size)] })
-    }
-  }
-
-  drawn.links.sort_by(link => link.from)
-  Saved {
-    names: drawn.kinds.map(_ => spellings[rng.below(spellings.size)]),
-    link_names: drawn.links.map(_ => spellings[rng.below(spellings.size)]),
-    drawn,
-  }
-}
-
-// Node n has the id n ^ id_mask.
-fn Saved.text(self, id_mask: Int = 0) -> Text {
-  position = Map.of(spellings, text => (text, spellings.find(text) else 0))
-  var nodes = List<Int>(), edges = List<Int>()
-  for node, kind in @drawn.kinds {
-    count = @drawn.links.count(link => link.from == node)
-    id = node ^ id_mask
-    nodes.extend([Int(kind), position[@names[node]], id, @drawn.sizes[node], count, 0, 0])
-  }
-
-  for at, link in @drawn.links {
-    edges.extend([Int(link.kind), position[@link_names[at]], 7 * link.to])
-  }
-
-  snapshot_of_rows(nodes, edges, spellings)
-}
-
-// The ticket's rules, applied to a run that had no --public.
-data Model { original: Saved, plain: Saved, public: List<Text> }
+// Works out slowly what --public should add to `plain`, which a run without it saved. An object,
+// closure or native object that's shown singly gets its name, if that's a public word. So does a
+// property or context edge between two nodes that are shown singly, if its name is made of one.
+data Model { original: NamedSketch, plain: Saved, public: List<Text> }
 
 // The original's node, if the place shows one singly.
 fn Model.single_at(self, place: Int) -> Int? {
   label = @plain.names[place]
   if label[0].is_digit() or label.starts_with("chain of ") { return none }
-  @original.drawn.sizes.find(@plain.drawn.sizes[place])
+  @original.drawn.sizes.find(@plain.small.sizes[place])
 }
 
 fn Model.word_for(self, place: Int) -> Text? {
@@ -705,13 +631,13 @@ fn Model.fields(self, from: Int, to: Int, kinds: [EdgeKind]) -> List<(Text, Text
 fn Model.named_ways(self, plain_ways: Str) -> List<Text> {
   var lines = List<Text>(), previous: Int? = none
   for line in plain_ways.lines() {
-    [place] = places_on(line) else {
+    place = place_on(line) else {
       previous = none
       lines.push(line)
       continue
     }
 
-    bytes = @plain.drawn.sizes[place].with_commas()
+    bytes = @plain.small.sizes[place].with_commas()
     var step = "@{place + 1} {@label(place)} {bytes} B"
     if previous is some(from) and @fields(from, place, EdgeKind.all) is [_, ..] {
       step.add(" via {@fields(from, place, EdgeKind.all).map(field => field.0).join(", ")}")
@@ -724,26 +650,15 @@ fn Model.named_ways(self, plain_ways: Str) -> List<Text> {
   lines
 }
 
-fn places_on(line: Str) -> List<Int> {
-  id = line.strip_prefix("  @") else return []
-  [(id.cut(' ').0.to_int() else panic("no id")) - 1]
-}
-
-// A comparison's figures, and then all that follows them.
-fn cut_at_ways(comparison: Str) -> (Str, Str) {
-  at = comparison.find_bytes("\nWay ") else comparison.find_bytes("\nPublic ") else comparison.size
-  (comparison[..at], comparison[at..])
-}
-
 test "just the public names are added, and the words used give the same output" (seed: u64)
     with scenarios {
-  original = named_at_random(seed)
+  original = NamedSketch.random(seed)
   var rng = random.new(~seed)
   candidates: List<Text> = ["Pool", "head", "Z", "$a_1", "object", "entry", "erased", "unused"]
   public = candidates.filter(_ => rng.below(4) > 0)
   ids = original.drawn.random_suspects(seed).map(node => "@{node}").join(" ")
   with_tool(() => {
-    write_file("in", original.text())
+    write_file("in", original.snapshot())
     write_file("words", "4711 é {public.join(" ")}")
     plain_run = run_command("in {ids} -o plain")
     ran = run_command("in {ids} -o out --public words")
@@ -755,7 +670,7 @@ test "just the public names are added, and the words used give the same output" 
       if model.word_for(place) is some(word) { used.push_unique(word) }
     }
 
-    for at, link in expected.drawn.links {
+    for at, link in expected.small.links {
       fields = model.fields(link.from, link.to, [link.kind])
       if not fields.is_empty() {
         expected.link_names[at] = fields.map(field => field.0).join(", ")
@@ -769,12 +684,10 @@ test "just the public names are added, and the words used give the same output" 
     strings = json.parse(saved).at("strings").decode<List<Text>>()
     expect strings[1..].all(text => expected.names.has(text) or expected.link_names.has(text))
 
-    (figures, ways) = cut_at_ways(ran.stdout)
-    (plain_figures, plain_ways) = cut_at_ways(plain_run.stdout)
+    (named, plain) = (Printed.parse(ran.stdout), Printed.parse(plain_run.stdout))
     last_line = (["Public words used ({used.size}):"] + used.sorted()).join(" ")
-    expect figures == plain_figures
-    expect ways.lines().map(line => line.words().list().join(" "))
-      == model.named_ways(plain_ways) + ["", last_line]
+    expect named.totals == plain.totals and named.roots == plain.roots
+    expect single_spaced(named.ways) == model.named_ways(plain.ways) + ["", last_line]
 
     write_file("words", used.sorted().join("\n"))
     expect run_command("in {ids} -o again --public words") == ran and read_file("again") == saved
@@ -1049,32 +962,16 @@ test "a prototype can be given by its id" with scenarios {
   })
 }
 
-// A comparison's first table with one space between columns, and then all that follows it.
-fn cut_after_totals(comparison: Str) -> (List<Text>, Str) {
-  at = comparison.find_bytes("\nSuspects that each root") else panic("no second table")
-  (comparison[..at].lines().map(line => line.words().list().join(" ")), comparison[at..])
-}
-
-fn Saved.is_prototype(self, node: Int) -> Bool {
-  for at, link in @drawn.links {
-    if link.to == node and link.kind == :property and @link_names[at] is "prototype" | "__proto__" {
-      return true
-    }
-  }
-
-  false
-}
-
 test "a class gives what the lowest id of its instances does, but for a public name in its row" (
   seed: u64,
 ) with scenarios {
-  original = named_at_random(seed)
+  original = NamedSketch.random(seed)
   var rng = random.new(~seed), classes: List<Text> = ["Pool", "head", "Z", "$a_1", "Ann", "pool"]
   id_mask = rng.below(64)
   public = classes.filter(_ => rng.below(3) > 0)
   rng.shuffle(edit classes)
   with_tool(() => {
-    write_file("in", original.text(id_mask))
+    write_file("in", original.snapshot(id_mask))
     write_file("words", public.join(" "))
     var named = List<Text>(), ids = List<Text>()
     for class in classes {
@@ -1098,8 +995,8 @@ test "a class gives what the lowest id of its instances does, but for a public n
     ran = run_command("in {named.join(" ")} -o new --public words")
     expect read_file("new") == read_file("out")
 
-    (id_rows, id_rest) = cut_after_totals(by_id.stdout)
-    var expected = copy id_rows
+    (for_ids, for_classes) = (Printed.parse(by_id.stdout), Printed.parse(ran.stdout))
+    var expected = single_spaced(for_ids.totals)
     for position, name in named {
       if not public.has(name) { continue }
       edit row = expected.first_where(line => line.starts_with("Suspect {position + 1} ("))
@@ -1107,10 +1004,10 @@ test "a class gives what the lowest id of its instances does, but for a public n
       row = row.replace(")", ", {name})")
     }
 
-    (rows, rest) = cut_after_totals(ran.stdout)
-    expect rows == expected and rest == id_rest
+    expect single_spaced(for_classes.totals) == expected
+    expect for_classes.roots == for_ids.roots and for_classes.ways == for_ids.ways
 
-    write_file("words", rest.cut_last(':').1 else panic("no words used"))
+    write_file("words", for_classes.ways.cut_last(':').1 else panic("no words used"))
     expect run_command("in {named.join(" ")} -o again --public words") == ran
   })
 }
