@@ -1,20 +1,16 @@
 // Which ways are printed, and what their steps are called.
-import json
 import server/scenarios { CommandResult, run_command, write_file }
-import ../disguise { private_snapshot }
 import ../main { with_tool }
-import ../sketch { Sketch, chain }
 import ./samples { Node, snapshot_of }
 
 test "one of V8's own roots is named in our words" with scenarios {
-  // The second node is a synthetic root, and has the second string for its name.
-  original = private_snapshot(Sketch.of(3, chain(0, 2)), 0)
+  original = snapshot_of([
+    Node(1, :synthetic, "", 0, [:element(0, 3)]),
+    Node(3, :synthetic, "(Stack roots)", 0, [:element(0, 5)]),
+    Node(5, :object, "(Stack roots)", 8),
+  ])
   with_tool(() => {
-    var tree = json.parse(original).tree()
-    _ = tree.put("nodes", json.parse("[9,0,1,0,1,0,0, 9,1,3,0,1,0,0, 3,1,5,8,0,0,0]").tree())
-    _ = tree.put("edges", json.parse("[1,0,7, 1,0,14]").tree())
-    _ = tree.put("strings", json.parse(`["","(Stack roots)"]`).tree())
-    printed = run_command("- @5 -o out", input: tree.json()).stdout
+    printed = run_command("- @5 -o out", input: original).stdout
     expect printed.contains("root (call stack)") and not printed.contains("Stack roots")
   })
 }
