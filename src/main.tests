@@ -1,5 +1,5 @@
 // These tests run the real main on a simulated machine. Those on one subject are in end_to_end/.
-import server/scenarios { CommandResult, read_file, run_command }
+import server/scenarios { CommandResult, read_file, run_command, write_file }
 import ./disguise { Meanings, private_id, private_snapshot }
 import ./end_to_end/printed { Printed }
 import ./end_to_end/samples { Node, snapshot_of }
@@ -179,5 +179,34 @@ test "a snapshot that isn't valid JSON is refused, and nothing is saved" with sc
 
     expect read_file("out") == earlier()
     expect run_command("- @1005 -o out", input: original).exit_code == 0
+  })
+}
+
+test "a snapshot that lacks only its last brace is refused, and nothing is saved" with scenarios {
+  original = snapshot_of([
+    Node(1001, :synthetic, "", 0, [:shortcut("1", 1003)]),
+    Node(1003, :object, "global", 32, [:property("last", 1005)]),
+    Node(1005, :object, "Statement", 104),
+  ])
+  with_tool(() => {
+    write_file("in", original.trim_suffix("}"))
+    ran = run_command("in Statement -o new")
+    expect ran.exit_code == 1 and ran.stdout == "" and ran.stderr.contains("isn't a usable")
+    expect read_file("new") is none
+  })
+}
+
+test "an id that two objects have is refused, and nothing is saved" with scenarios {
+  original = snapshot_of([
+    Node(1001, :synthetic, "", 0, [:shortcut("1", 1003)]),
+    Node(1003, :object, "global", 32, [:property("last", 1005), :property("payee", 1007)]),
+    Node(1005, :object, "Statement", 104),
+    Node(1007, :object, "Payee", 40),
+  ])
+  with_tool(() => {
+    write_file("in", original.replace(",1007,", ",1005,"))
+    expect run_command("in @1005 -o new")
+      == failure(1, "the snapshot has more than one object @1005")
+    expect read_file("new") is none
   })
 }

@@ -33,6 +33,7 @@ test "--out can be new, empty or an earlier output, or any other file if there's
       2,
       "--out could be the original that's piped in, so remove it or choose another name",
     )
+    expect read_file("notes") == "Ann Lee"
     expect run_command("in @7012 -o notes").exit_code == 0
     for out in ["new", "empty", "out"] {
       expect run_command("- @7012 -o {out}", input: leak()).exit_code == 0
