@@ -1,12 +1,13 @@
 // Reads a V8 heap snapshot. This is the only module that sees its strings, and it keeps none.
 import bitset { BitSet }
-import graph { Graph }
 import json
 import ./classes
-import ./heap { EdgeKind, EngineRoot, Heap, Kind, WeakEdge }
+import ./damage { Damage }
+import ./heap { EdgeKind, EngineRoot, Heap, WeakEdge }
 import ./layout { Layout }
 import ./names { Names }
-import ./scanner { Number, Scanner, max_number }
+import ./rows { Edges, Nodes, read_edges, read_nodes }
+import ./scanner { Number, Scanner }
 import ./words { Code, Words }
 
 // The ids are V8's stand-in for addresses. They're kept apart from the heap, to find suspects by.
@@ -18,43 +19,8 @@ pub data Snapshot {
   names: Names?,
 }
 
-pub table Damage | message: LogLine {
-  out_of_order   | "it doesn't have snapshot, nodes, edges and strings, once each and in that order"
-  node_count     | "it doesn't have as many nodes as its header says"
-  edge_count     | "its header, its nodes and its edges disagree on the number of edges"
-  node_kind      | "a node has a type that the header doesn't list"
-  edge_kind      | "an edge has a type that isn't known"
-  edge_target    | "an edge doesn't lead to a node"
-  name           | "a name isn't among its strings"
-  too_heavy      | "its sizes add up to 2^53 bytes or more"
-}
-
-Damage is Shown {
-  fn text(self) -> LogLine { @message }
-}
-
 // The members that we need, in the order that V8 writes them.
 type Member = snapshot | nodes | edges | strings
-
-type Nodes {
-  kinds: List<Kind> = [],
-  sizes: List<Size> = [],
-  ids: List<Number> = [],
-  names: List<u32> = [],
-  edge_counts: List<u32> = [],
-  synthetic_by_name: Map<Int, List<Int>> = Map(),
-  last_name: Int = 0,
-  total_size: Int = 0,
-  total_edges: Int = 0,
-}
-
-type Edges {
-  holds: Graph = Graph(),
-  kinds: List<EdgeKind> = [],
-  names: List<u32> = [],
-  weak: List<WeakEdge> = [],
-  last_name: Int = 0,
-}
 
 // What the name of a WeakMap pair's edges says about the map's table.
 type Table = with_id(Int) | unnamed
@@ -94,7 +60,7 @@ pub fn read<S: Iterator of List<u8>>(
 
   input.finish()
 
-  edges.weaken_weak_maps(meanings.weak_map_tables, nodes)
+  weaken_weak_maps(edit edges, meanings.weak_map_tables, nodes)
   is_prototype = classes.prototypes(
     nodes.ids.size, meanings.prototype_names, edges.kinds, edges.names, edges.holds.targets,
   )
@@ -147,122 +113,6 @@ fn find_next_member<S: Iterator of List<u8>>(edit input: Scanner<S>, member: Mem
   find_member(edit input, member)
 }
 
-// Reads a list of numbers as rows, and says whether there were exactly `count` of them.
-fn read_rows<S: Iterator of List<u8>, E>(
-  edit input: Scanner<S>,
-  width: Size,
-  count: Size,
-  add_row: fn([Number]) fails E,
-) -> Bool {
-  var rows = 0
-  left_over = input.numbers(numbers => {
-    whole_rows = numbers.size / width
-    for row in 0..whole_rows { add_row(numbers[row * width..(row + 1) * width]) }
-    numbers.remove_range(0, whole_rows * width)
-    rows += whole_rows
-  })
-
-  rows == count and left_over.is_empty()
-}
-
-fn read_nodes<S: Iterator of List<u8>>(edit input: Scanner<S>, described: Layout) -> Nodes {
-  var nodes = Nodes {}
-  is_complete = read_rows(
-    edit input,
-    described.nodes.width,
-    described.node_count,
-    row => nodes.add_row(described, row),
-  )
-  if not is_complete { fail Damage.node_count }
-  if nodes.total_edges != described.edge_count { fail Damage.edge_count }
-  nodes
-}
-
-inline fn Nodes.add_row(edit self, described: Layout, row: [Number]) {
-  // What goes into the heap comes from these three columns, and so not from a name or an id.
-  claim if succeeds {
-    @kinds == old @kinds + [described.kinds[row[described.nodes.kind]]]
-      and @sizes == old @sizes + [row[described.nodes.size]]
-      and @edge_counts == old @edge_counts + [u32(row[described.nodes.edge_count])]
-  }
-
-  columns = described.nodes
-  kind = described.kinds.get(row[columns.kind]) else fail Damage.node_kind
-  @total_size += row[columns.size]
-  if @total_size > max_number { fail Damage.too_heavy }
-  @total_edges += row[columns.edge_count]
-  if @total_edges > described.edge_count { fail Damage.edge_count }
-
-  name = row[columns.name]
-  if kind == :synthetic { @synthetic_by_name.get_or_insert(name, []).push(@ids.size) }
-
-  @last_name = max(@last_name, name)
-  @kinds.push(kind)
-  @sizes.push(row[columns.size])
-  @ids.push(row[columns.id])
-  @names.push(u32.of(name) else fail Damage.name)
-  @edge_counts.push(u32(row[columns.edge_count]))
-}
-
-// The edges come in the order of their sources, and `edge_counts` says how many each has.
-fn read_edges<S: Iterator of List<u8>>(
-  edit input: Scanner<S>,
-  described: Layout,
-  edge_counts: [u32],
-) -> Edges {
-  var edges = Edges {}, remaining = edge_counts[0]
-  is_complete = read_rows(edit input, described.edges.width, described.edge_count, row => {
-    while remaining == 0 {
-      edges.holds.end_node()
-      remaining = edge_counts.get(edges.holds.node_count) else fail Damage.edge_count
-    }
-
-    remaining -= 1
-    edges.add_row(described, row)
-  })
-
-  if not is_complete { fail Damage.edge_count }
-  while edges.holds.node_count < described.node_count { edges.holds.end_node() }
-  edges
-}
-
-// Adds an edge from the node that `holds` is building.
-inline fn Edges.add_row(edit self, described: Layout, row: [Number]) {
-  // Its kind and its target come from their own columns, and so not from its name or its index.
-  spec to = row[described.edges.target] / described.nodes.width
-  claim if succeeds {
-    to < described.node_count and match described.edge_kinds[row[described.edges.kind]] {
-      none => false
-      some(:weak) => @weak == old @weak + [WeakEdge { from: u32(@holds.node_count), to: u32(to) }]
-        and @holds.targets == old @holds.targets
-        and @kinds == old @kinds
-      some(kind) => @holds.targets == old @holds.targets + [u32(to)]
-        and @kinds == old @kinds + [kind]
-        and @weak == old @weak
-    }
-  }
-
-  columns = described.edges
-  some(some(kind)) = described.edge_kinds.get(row[columns.kind]) else fail Damage.edge_kind
-
-  // A target is written as the position of its row's first number.
-  target = row[columns.target] / described.nodes.width
-  is_aligned = target * described.nodes.width == row[columns.target]
-  if not is_aligned or target >= described.node_count { fail Damage.edge_target }
-
-  // These two kinds have an index in place of a name.
-  name =
-    u32.of(if kind is :element | :hidden { 0 } else { row[columns.name] }) else fail Damage.name
-  @last_name = max(@last_name, Int(name))
-  if kind == :weak {
-    return @weak.push(WeakEdge { from: u32(@holds.node_count), to: u32(target) })
-  }
-
-  @holds.add(target)
-  @kinds.push(kind)
-  @names.push(name)
-}
-
 fn read_strings<S: Iterator of List<u8>>(
   edit input: Scanner<S>,
   synthetic_by_name: Map<Int, List<Int>>,
@@ -312,35 +162,35 @@ fn weak_map_table(name: [u8]) -> Table? {
 }
 
 // Whether a node that has one of a pair's edges is the table, and not the key.
-fn Nodes.is_table(self, node: Int, named: Table) -> Bool {
+fn is_table(nodes: Nodes, node: Int, named: Table) -> Bool {
   match named {
-    :with_id(id) => @ids[node] == id
-    :unnamed => @kinds[node] == :array  // A key is never a backing store.
+    :with_id(id) => nodes.ids[node] == id
+    :unnamed => nodes.kinds[node] == :array  // A key is never a backing store.
   }
 }
 
 // A table doesn't keep a value whose key is gone, so its edges to its values count as weak.
-fn Edges.weaken_weak_maps(edit self, tables: Map<Int, Table>, nodes: Nodes) {
+fn weaken_weak_maps(edit edges: Edges, tables: Map<Int, Table>, nodes: Nodes) {
   if tables.is_empty() { return }
   pair_names = BitSet.of(tables.keys().map(name => Size(name)))
   var kinds = List<EdgeKind>()
-  @holds = @holds.filter_edges((from, edge) => {
-    name = Int(@names[edge.index])
-    kind = @kinds[edge.index]
+  edges.holds = edges.holds.filter_edges((from, edge) => {
+    name = Int(edges.names[edge.index])
+    kind = edges.kinds[edge.index]
     is_weak = kind == :internal
       and pair_names.has(name)
       and tables.get(name) is some(named)
-      and nodes.is_table(from, named)
+      and is_table(nodes, from, named)
     if is_weak {
-      @weak.push(WeakEdge { from: u32(from), to: u32(edge.target) })
+      edges.weak.push(WeakEdge { from: u32(from), to: u32(edge.target) })
     } else {
-      @names[kinds.size] = u32(name)  // The names move up in step with the edges that stay.
+      edges.names[kinds.size] = u32(name)  // The names move up in step with the edges that stay.
       kinds.push(kind)
     }
 
     not is_weak
   })
 
-  @names.truncate(kinds.size)
-  @kinds = kinds
+  edges.names.truncate(kinds.size)
+  edges.kinds = kinds
 }
