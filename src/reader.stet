@@ -1,14 +1,14 @@
-// Reads a V8 heap snapshot. This is the only module that sees its strings, and it keeps none.
+// Reads a V8 heap snapshot. It leaves the strings to `meanings`, which keeps none.
 import bitset { BitSet }
-import json
 import ./classes
 import ./damage { Damage }
 import ./heap { EdgeKind, EngineRoot, Heap, WeakEdge }
 import ./layout { Layout }
+import ./meanings { Sought, Table, read_strings }
 import ./names { Names }
 import ./rows { Edges, Nodes, read_edges, read_nodes }
 import ./scanner { Number, Scanner }
-import ./words { Code, Words }
+import ./words { Words }
 
 // The ids are V8's stand-in for addresses. They're kept apart from the heap, to find suspects by.
 // There are names only if there were public words to look for.
@@ -21,18 +21,6 @@ pub data Snapshot {
 
 // The members that we need, in the order that V8 writes them.
 type Member = snapshot | nodes | edges | strings
-
-// What the name of a WeakMap pair's edges says about the map's table.
-type Table = with_id(Int) | unnamed
-
-// What the strings say about the heap's structure, and which are public names or wanted classes.
-type Meanings {
-  engine_roots: Map<Int, EngineRoot> = Map(),
-  weak_map_tables: Map<Int, Table> = Map(),  // by the name of a pair's edges
-  codes: List<Code> = [],                    // one for each string, if there are public words
-  classes: Map<Int, Text> = Map(),           // by the string that spells each
-  prototype_names: BitSet = BitSet(),        // the strings that name an edge to a prototype
-}
 
 pub fn read<S: Iterator of List<u8>>(
   take source: S,
@@ -51,8 +39,14 @@ pub fn read<S: Iterator of List<u8>>(
   find_next_member(edit input, :edges)
   var edges = read_edges(edit input, described, nodes.edge_counts)
   find_next_member(edit input, :strings)
-  last_name = max(nodes.last_name, edges.last_name)
-  meanings = read_strings(edit input, nodes.synthetic_by_name, last_name, public, wanted_classes)
+  sought = Sought {
+    synthetic_by_name: nodes.synthetic_by_name,
+    public_words: public,
+    classes: wanted_classes,
+  }
+
+  meanings = read_strings(edit input, sought)
+  if max(nodes.last_name, edges.last_name) >= meanings.string_count { fail Damage.name }
 
   if has_more_members(edit input) and skip_to_member(edit input) is not none {
     fail Damage.out_of_order
@@ -111,54 +105,6 @@ fn find_member<S: Iterator of List<u8>>(edit input: Scanner<S>, member: Member) 
 fn find_next_member<S: Iterator of List<u8>>(edit input: Scanner<S>, member: Member) {
   if not has_more_members(edit input) { fail Damage.out_of_order }
   find_member(edit input, member)
-}
-
-fn read_strings<S: Iterator of List<u8>>(
-  edit input: Scanner<S>,
-  synthetic_by_name: Map<Int, List<Int>>,
-  last_name: Int,
-  public: Words?,
-  wanted_classes: Set<Text>,
-) -> Meanings {
-  var meanings = Meanings {}, text = List<u8>(), index = 0
-  input.list(item => {
-    item.string(edit text)
-    if weak_map_table(text) is some(found) { meanings.weak_map_tables[index] = found }
-    if synthetic_by_name.get(index) is some(named)
-        and EngineRoot.all.first_where(root => root.v8_name.bytes == text) is some(root) {
-      for node in named { meanings.engine_roots[node] = root }
-    }
-
-    if public is not none or not wanted_classes.is_empty() {
-      with_decoded(text, name => {
-        if public is some(known) { meanings.codes.push(known.code_of(name)) }
-        if wanted_classes.has(name) { meanings.classes[index] = name }
-        if classes.names_a_prototype(name) { meanings.prototype_names.add(index) }
-      })
-    }
-
-    index += 1
-  })
-
-  if last_name >= index { fail Damage.name }
-  meanings
-}
-
-// `written` is a string that the scanner has checked, escapes and all.
-fn with_decoded(written: [u8], use_text: fn(Str)) {
-  text = written.utf8() else panic("the scanner checked the encoding")
-  if not text.has('\\') { return use_text(text) }
-  use_text(json.unquote("\"{text}\"") else panic("the scanner checked the escapes"))
-}
-
-// V8 gives a WeakMap's value an edge from its key and one from the map's table. Both have a name
-// that ends with the table's id. But the name quotes the key and the value, and if that makes it
-// too long, V8 writes one of its two formats without filling it in.
-fn weak_map_table(name: [u8]) -> Table? {
-  if name == "%d / %s" or name.ends_with(" pair in WeakMap (table @%u)") { return :unnamed }
-  (before, id) = (try name.strip_suffix(")")).cut_last('@')
-  if not before.ends_with(" pair in WeakMap (table ") { return none }
-  :with_id(try (try id).parse_digits(10))
 }
 
 // Whether a node that has one of a pair's edges is the table, and not the key.
