@@ -6,8 +6,9 @@ import io
 import system
 import ./formats
 import ./plan { max_stand_ins, usual_way_limit }
-import ./reader { Snapshot }
+import ./reader
 import ./share
+import ./snapshot { Snapshot }
 import ./suspects
 import ./ways { WayLimit }
 import ./words { Words }

@@ -1,5 +1,6 @@
 import json
 import ./disguise { private_id, private_snapshot }
+import ./heap { EngineRoot, WeakEdge }
 import ./scanner { Chunks, Malformed }
 import ./sketch { Sketch }
 

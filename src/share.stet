@@ -1,8 +1,8 @@
 // Makes all that the user sends on: the small snapshot and the comparison.
 import ./heap { Heap }
-import ./reader { Snapshot }
 import ./report
 import ./shrink { Shrunk }
+import ./snapshot { Snapshot }
 import ./suspects { Suspect }
 import ./ways { WayLimit }
 
