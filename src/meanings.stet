@@ -39,7 +39,8 @@ pub fn read_strings<S: Iterator of List<u8>>(edit input: Scanner<S>, sought: Sou
 }
 
 // `written` still has its escapes. V8's own names have none, so it's only decoded for the user's.
-fn Meanings.add(edit self, written: [u8], sought: Sought) {
+// This and its helpers are inline, since they run for each of many millions of strings.
+inline fn Meanings.add(edit self, written: [u8], sought: Sought) {
   position = @string_count
   @string_count += 1
   @note_weak_map_pair(position, written)
@@ -52,11 +53,11 @@ fn Meanings.add(edit self, written: [u8], sought: Sought) {
   })
 }
 
-fn Meanings.note_weak_map_pair(edit self, position: Size, name: [u8]) {
+inline fn Meanings.note_weak_map_pair(edit self, position: Size, name: [u8]) {
   if weak_map_table(name) is some(named) { @weak_map_tables[position] = named }
 }
 
-fn Meanings.note_engine_root(
+inline fn Meanings.note_engine_root(
   edit self,
   position: Size,
   name: [u8],
@@ -68,13 +69,13 @@ fn Meanings.note_engine_root(
 }
 
 // A class passes over prototypes, so the names that mark those are needed too.
-fn Meanings.note_class(edit self, position: Size, name: Str, wanted: Set<Text>) {
+inline fn Meanings.note_class(edit self, position: Size, name: Str, wanted: Set<Text>) {
   if wanted.position(name) is some(at) { @classes[position] = wanted.key_at(at) }
   if classes.names_a_prototype(name) { @prototype_names.add(position) }
 }
 
 // `written` is a string that the scanner has checked, escapes and all.
-fn with_decoded(written: [u8], use_text: fn(Str)) {
+inline fn with_decoded(written: [u8], use_text: fn(Str)) {
   text = written.utf8() else panic("the scanner checked the encoding")
   if not text.has('\\') { return use_text(text) }
   use_text(json.unquote("\"{text}\"") else panic("the scanner checked the escapes"))
@@ -83,7 +84,7 @@ fn with_decoded(written: [u8], use_text: fn(Str)) {
 // V8 gives a WeakMap's value an edge from its key and one from the map's table. Both have a name
 // that ends with the table's id. But the name quotes the key and the value, and if that makes it
 // too long, V8 writes one of its two formats without filling it in.
-fn weak_map_table(name: [u8]) -> Table? {
+inline fn weak_map_table(name: [u8]) -> Table? {
   if name == "%d / %s" or name.ends_with(" pair in WeakMap (table @%u)") { return :unnamed }
   (before, id) = (try name.strip_suffix(")")).cut_last('@')
   if not before.ends_with(" pair in WeakMap (table ") { return none }

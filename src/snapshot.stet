@@ -77,7 +77,7 @@ fn is_table(nodes: Nodes, node: Int, named: Table) -> Bool {
   }
 }
 
-fn ids_of_classes(nodes: Nodes, edges: Edges, meant: Meanings) -> Map<Text, Number> {
+inline fn ids_of_classes(nodes: Nodes, edges: Edges, meant: Meanings) -> Map<Text, Number> {
   is_prototype = classes.prototypes(
     nodes.ids.size, meant.prototype_names, edges.kinds, edges.names, edges.holds.targets,
   )
