@@ -1,10 +1,9 @@
+import ./plan { Plan }
 import ./sketch { Sketch, chain }
-import ./ways
 
-fn places_in(drawn: Sketch, suspects: [Int]) -> Places {
+fn planned_places(drawn: Sketch, suspects: [Int]) -> Places {
   built = drawn.heap()
-  found = ways.find(built, built.roots(), suspects, 4).flat_map(each_way => each_way)
-  Places.of(built, built.roots(), suspects, Outline.of(suspects, found))
+  Plan.of(built, built.roots(), suspects, 4).places
 }
 
 fn Places.role_of(self, node: Int) -> Role { @roles[@of_node[node]] }
@@ -12,7 +11,7 @@ fn Places.role_of(self, node: Int) -> Role { @roles[@of_node[node]] }
 test "what's off the ways is private, shared or garbage" {
   // Root 1 holds suspects 2 and 3. Suspect 2 owns 4 and 5, and both have 6. Root 8 holds nothing.
   drawn = Sketch.of(9, [(0, 1), (1, 2), (1, 3), (2, 4), (4, 5), (2, 6), (3, 6), (0, 8)])
-  found = places_in(drawn, [3, 2])
+  found = planned_places(drawn, [3, 2])
   expect found.role_of(0) == :single(:entry, 0) and found.of_node[0] == 0
   expect found.role_of(1) == :single(:root(none), 1) and found.role_of(8) == :single(:root(none), 8)
   expect found.role_of(2) == :single(:suspect(2), 2)
@@ -23,7 +22,7 @@ test "what's off the ways is private, shared or garbage" {
 }
 
 test "a long chain takes one place" {
-  found = places_in(Sketch.of(1001, chain(0, 1000)), [1000])
+  found = planned_places(Sketch.of(1001, chain(0, 1000)), [1000])
   expect found.roles.size == 10
   expect found.role_of(4) == :single(:on_way, 4) and found.role_of(5) == :stand_in(:chain)
   expect found.of_node[996] == found.of_node[5]
@@ -32,7 +31,7 @@ test "a long chain takes one place" {
 test "a stand-in is split before it passes 4 GiB" {
   var drawn = Sketch.of(5, chain(0, 4))
   drawn.sizes = [0, 8, (1 << 32) - 2, 1, 1]
-  expect places_in(drawn, [1]).of_node == [0, 1, 2, 2, 3]
+  expect planned_places(drawn, [1]).of_node == [0, 1, 2, 2, 3]
 }
 
 test "an outline can't merge a root or a suspect into a chain" {

@@ -1,26 +1,25 @@
 import random
-import ./outline { Outline }
+import ./plan { Plan }
 import ./sketch { Link, Sketch, chain }
 import ./ways { WayLimit }
 
 data Case { original: Sketch, small: Sketch, place_of: List<Int>, landmarks: List<Int> }
 
-fn shrunk(original: Sketch, suspects: [Int], limit: WayLimit = 2) -> Case {
+fn Case.of(original: Sketch, suspects: [Int], limit: WayLimit = 2) -> Case {
   built = original.heap()
-  found = ways.find(built, built.roots(), suspects, limit).flat_map(each_way => each_way)
-  chosen = Outline.of(suspects, found)
-  made = Small.of(built, Places.of(built, built.roots(), suspects, chosen))
+  planned = Plan.of(built, built.roots(), suspects, limit)
+  made = Small.of(built, planned.places)
   Case {
     original,
     small: Sketch.from_heap(made.heap),
     place_of: made.places.of_node.map(place => Int(place)),
-    landmarks: chosen.landmarks,
+    landmarks: planned.landmarks,
   }
 }
 
 fn random_case(seed: u64) -> Case {
   drawn = Sketch.random(seed)
-  shrunk(drawn, drawn.random_suspects(seed), limit: 1 + Int(seed % 4))
+  Case.of(drawn, drawn.random_suspects(seed), limit: 1 + Int(seed % 4))
 }
 
 fn Case.some_landmarks(self, seed: u64) -> List<Int> {
@@ -31,7 +30,7 @@ fn Case.some_landmarks(self, seed: u64) -> List<Int> {
 
 test "a chain and a private subtree become one node each" {
   // Suspect 12 is at the end of a chain, and owns 13 and 14. Node 2 has a weak edge to it.
-  case = shrunk(Sketch.of(15, chain(0, 14), weak: [(2, 12), (2, 13)]), [12])
+  case = Case.of(Sketch.of(15, chain(0, 14), weak: [(2, 12), (2, 13)]), [12])
   expect case.place_of == [0, 2, 3, 4, 5, 9, 9, 9, 9, 6, 7, 8, 1, 10, 10]
   expect case.small.sizes[9] == 50 + 60 + 70 + 80 and case.small.sizes[10] == 130 + 140
   expect case.small.links.filter(link => link.from == 9)

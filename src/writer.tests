@@ -1,20 +1,16 @@
-import ./outline { Outline }
-import ./places { Places }
+import ./plan { Plan }
 import ./reader
 import ./scanner { Chunks }
 import ./sketch { Sketch, chain }
-import ./ways
 
-fn shrink(drawn: Sketch, suspects: [Int]) -> Small {
+fn small_of(drawn: Sketch, suspects: [Int]) -> Small {
   built = drawn.heap()
-  found = ways.find(built, built.roots(), suspects, 2).flat_map(each_way => each_way)
-  chosen = Outline.of(suspects, found)
-  Small.of(built, Places.of(built, built.roots(), suspects, chosen))
+  Small.of(built, Plan.of(built, built.roots(), suspects, 2).places)
 }
 
 test "what's written is JSON, and reads back as the same heap" (seed: u64) {
   drawn = Sketch.random(seed)
-  shrunk = shrink(drawn, drawn.random_suspects(seed))
+  shrunk = small_of(drawn, drawn.random_suspects(seed))
   text = write(shrunk, Kept {})
   expect json.parse(text) succeeds
 
@@ -26,7 +22,7 @@ test "what's written is JSON, and reads back as the same heap" (seed: u64) {
 test "each node is named for its role" {
   // Suspect 12 is at the end of a chain. It owns 13, shares 14 with root 1, and 15 is garbage.
   drawn = Sketch.of(16, chain(0, 13) + [(12, 14), (1, 14)])
-  expect json.parse(write(shrink(drawn, [12]), Kept {})).at("strings").decode<List<Text>>() == [
+  expect json.parse(write(small_of(drawn, [12]), Kept {})).at("strings").decode<List<Text>>() == [
     "(erased)",
     "entry",
     "suspect 1 (object)",
