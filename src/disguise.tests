@@ -5,22 +5,22 @@ import ./heap { EdgeKind, EngineRoot, Kind }
 import ./sketch { Link, Sketch }
 
 // The two things that a snapshot's strings are meant to say about its heap.
-pub data Meanings {
+pub data Intended {
   engine_roots: Map<Int, EngineRoot> = Map(),
   table_links: List<Link> = [],  // weak links that V8 would write as a WeakMap table's edges
 }
 
-pub fn Meanings.random(drawn: Sketch, seed: u64) -> Meanings {
-  var rng = random.new(seed), meant = Meanings {}
+pub fn Intended.random(drawn: Sketch, seed: u64) -> Intended {
+  var rng = random.new(seed), intended = Intended {}
   for node, kind in drawn.kinds {
-    if kind == :synthetic and rng.below(2) == 0 { meant.engine_roots[node] = any_root(edit rng) }
+    if kind == :synthetic and rng.below(2) == 0 { intended.engine_roots[node] = any_root(edit rng) }
   }
 
   for link in drawn.links {
-    if link.kind == :weak and rng.below(2) == 0 { meant.table_links.push(link) }
+    if link.kind == :weak and rng.below(2) == 0 { intended.table_links.push(link) }
   }
 
-  meant
+  intended
 }
 
 // With a secret of 0, node n has the id 7000 + n.
@@ -96,7 +96,7 @@ pub fn Strings.position_of(edit self, text: Str) -> Int {
 }
 
 // A snapshot of `drawn` whose ids, names, indexes and other contents all come from `secret`.
-pub fn private_snapshot(drawn: Sketch, secret: u64, meant: Meanings = Meanings {}) -> Text {
+pub fn private_snapshot(drawn: Sketch, secret: u64, intended: Intended = Intended {}) -> Text {
   var rng = random.new(secret), strings = Strings {}, nodes = List<Int>(), edges = List<Int>()
   for _ in 0..rng.below(3) {
     _ = strings.position_of(pair_name("unused", private_id(rng.below(drawn.kinds.size), secret)))
@@ -105,7 +105,7 @@ pub fn private_snapshot(drawn: Sketch, secret: u64, meant: Meanings = Meanings {
   for node, kind in drawn.kinds {
     id = private_id(node, secret)
     links = drawn.links.filter(link => link.from == node)
-    name: Text = if meant.engine_roots.get(node) is some(root) {
+    name: Text = if intended.engine_roots.get(node) is some(root) {
       root.v8_name
     } else {
       node_name(edit rng, kind, id)
@@ -114,7 +114,7 @@ pub fn private_snapshot(drawn: Sketch, secret: u64, meant: Meanings = Meanings {
     nodes.extend([Int(kind), strings.position_of(name), id, drawn.sizes[node]])
     nodes.extend([links.size, rng.below(1 << 30), rng.below(3)])
     for link in links {
-      if meant.table_links.has(link) {
+      if intended.table_links.has(link) {
         is_lost = kind == :array and rng.below(2) == 0
         pair = if is_lost { lost_pair_name(edit rng) } else { pair_name(decoy(edit rng, id), id) }
         edges.extend([Int(EdgeKind.internal), strings.position_of(pair), 7 * link.to])

@@ -12,32 +12,32 @@ pub data Kept {
   fields: Map<(Int, Int), List<Field>> = Map(),  // by the places that they lead from and to
 }
 
-pub fn Kept.of(original: Heap, public: Names, placed: Places) -> Kept {
+pub fn Kept.of(original: Heap, public_names: Names, placed: Places) -> Kept {
   // An object's name is a public word, and belongs to the one node that its place shows.
   claim every place, name in result.objects {
-    public.words.all.has(name.word)
+    public_names.words.all.has(name.word)
       and placed.roles.get(place) is some(:single(_, node))
-      and public.of_node(node) == name
+      and public_names.of_node(node) == name
   }
 
-  claim are_true_fields(result.fields, original, public, placed)
+  claim are_true_fields(result.fields, original, public_names, placed)
 
   var kept = Kept {}
   for from, role in placed.roles {
-    invariant are_true_fields(kept.fields, original, public, placed)
+    invariant are_true_fields(kept.fields, original, public_names, placed)
 
     :single(reason, node) = role else continue
 
     // The entry's label has no kind for a word to follow.
-    if reason != :entry and public.of_node(node) is some(name) { kept.objects[from] = name }
+    if reason != :entry and public_names.of_node(node) is some(name) { kept.objects[from] = name }
 
     first = original.holds.first_edge(node)
     for position, target in original.holds.successors(node) {
-      invariant are_true_fields(kept.fields, original, public, placed)
+      invariant are_true_fields(kept.fields, original, public_names, placed)
 
       to = Int(placed.of_node[target])
       if to == from or placed.roles[to] is :stand_in(_) { continue }
-      name = public.of_edge(first + position) else continue
+      name = public_names.of_edge(first + position) else continue
       kind = original.edge_kinds[first + position]
       kept.fields.get_or_insert((from, to), []).push(Field { name, kind })
     }
@@ -49,12 +49,12 @@ pub fn Kept.of(original: Heap, public: Names, placed: Places) -> Kept {
 spec fn are_true_fields(
   fields: Map<(Int, Int), List<Field>>,
   original: Heap,
-  public: Names,
+  public_names: Names,
   placed: Places,
 ) -> Bool {
   every ends, between in fields {
     every field in between {
-      is_true_field(field, ends.0, ends.1, original, public, placed)
+      is_true_field(field, ends.0, ends.1, original, public_names, placed)
     }
   }
 }
@@ -66,10 +66,10 @@ spec fn is_true_field(
   from: Int,
   to: Int,
   original: Heap,
-  public: Names,
+  public_names: Names,
   placed: Places,
 ) -> Bool {
-  public.words.all.has(field.name.word)
+  public_names.words.all.has(field.name.word)
     and placed.roles.get(from) is some(:single(_, node))
     and placed.roles.get(to) is some(:single(_, _))
     and 0 <= node < original.holds.node_count
@@ -78,8 +78,8 @@ spec fn is_true_field(
       placed.of_node.get(target) is some(place)
         and place == to
         and original.edge_kinds.get(edge) == field.kind
-        and public.of_edge(edge) returns _
-        and public.of_edge(edge) == field.name
+        and public_names.of_edge(edge) returns _
+        and public_names.of_edge(edge) == field.name
     }
 }
 

@@ -4,14 +4,14 @@ import ./shrink
 
 // Node n is named `node_names[n]`, and the edges are named in the order of their sources.
 fn kept_of(drawn: Sketch, suspect: Int, node_names: Str, edge_names: Str) -> Kept {
-  var public = Words()
-  public.add_those_in("{node_names} {edge_names}")
+  var public_words = Words()
+  public_words.add_those_in("{node_names} {edge_names}")
   texts = "{node_names} {edge_names}".words().list()
   positions = List.filled_by(texts.size, position => u32(position))
   (original, count) = (drawn.heap(), drawn.kinds.size)
-  codes = texts.map(text => public.code_of(text))
-  found = Names.of(public, codes, original, positions[..count], positions[count..])
-  shrink.shrink(original, [suspect], 4, found).names
+  codes = texts.map(text => public_words.code_of(text))
+  found = Names.of(public_words, codes, original, positions[..count], positions[count..])
+  shrink.shrink(original, [suspect], 4, found).kept
 }
 
 test "a stand-in has no name, and nor has an edge to one or from one" {

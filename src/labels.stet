@@ -5,11 +5,11 @@ import ./small { Small }
 // A node's id in the small snapshot, which has nothing to do with the one in the original.
 pub fn id_of(place: Int) -> Int { place + 1 }
 
-pub fn name_of(shrunk: Small, public: Kept, place: Int) -> Text {
-  kind = shrunk.heap.kinds[place].noun
-  noun: Text = if public.objects.get(place) is some(name) { "{kind} {name.word}" } else { kind }
-  objects = shrunk.counts[place].with_noun("object", "objects")
-  match shrunk.places.roles[place] {
+pub fn name_of(small: Small, kept: Kept, place: Int) -> Text {
+  kind = small.heap.kinds[place].noun
+  noun: Text = if kept.objects.get(place) is some(name) { "{kind} {name.word}" } else { kind }
+  objects = small.counts[place].with_noun("object", "objects")
+  match small.places.roles[place] {
     :single(:entry, _) => "entry"
     :single(:suspect(number), _) => "suspect {number} ({noun})"
     :single(:root(engine_root), _) => "root ({engine_root?.noun else noun})"

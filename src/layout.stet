@@ -28,7 +28,7 @@ HeaderProblem is Shown {
   fn text(self) -> LogLine { @message }
 }
 
-fn words(list: json.Node) -> List<Text> { list.list(f: word => word.text()) }
+fn texts_in(list: json.Node) -> List<Text> { list.list(f: item => item.text()) }
 
 fn column(fields: [Text], name: Str) -> Size {
   fields.find_where(field => field == name) else fail HeaderProblem.incomplete
@@ -42,7 +42,7 @@ fn read(header: [u8]) -> Layout {
   if node_count > max_count or edge_count > max_count { fail HeaderProblem.too_large }
   if node_count == 0 { fail HeaderProblem.empty }
 
-  node_fields = words(meta.at("node_fields"))
+  node_fields = texts_in(meta.at("node_fields"))
   nodes = NodeColumns {
     width: node_fields.size,
     kind: column(node_fields, "type"),
@@ -52,7 +52,7 @@ fn read(header: [u8]) -> Layout {
     edge_count: column(node_fields, "edge_count"),
   }
 
-  edge_fields = words(meta.at("edge_fields"))
+  edge_fields = texts_in(meta.at("edge_fields"))
   edges = EdgeColumns {
     width: edge_fields.size,
     kind: column(edge_fields, "type"),
@@ -60,9 +60,10 @@ fn read(header: [u8]) -> Layout {
     target: column(edge_fields, "to_node"),
   }
 
-  kinds = words(meta.at("node_types").item(nodes.kind))
+  kinds = texts_in(meta.at("node_types").item(nodes.kind))
     .map(name => Kind.all.first_where(kind => kind.v8_name == name) else Kind.hidden)
-  edge_kinds = words(meta.at("edge_types").item(edges.kind)).map(name => EdgeKind.from_name(name))
+  edge_kinds =
+    texts_in(meta.at("edge_types").item(edges.kind)).map(name => EdgeKind.from_name(name))
   Layout { node_count, edge_count, nodes, edges, kinds, edge_kinds }
 }
 

@@ -44,10 +44,10 @@ type Suspects = List<suspects.Suspect> where it.size > 0
 // none does, and says so on standard error if that's below 4.
 data Options {
   snapshot: cli.FileOrDash,  // a .heapsnapshot file, or - for standard input
-  suspects: Suspects,        // an object that may have leaked, by id (@1234) or class (Statement)
-  out: cli.File,             // where to save the small snapshot
-  ways: WayLimit?,           // how many ways to each suspect to show object by object
-  public: List<cli.File>,    // any text whose words may be shown as names
+  suspects: Suspects,  // an object that may have leaked, by id (@1234) or class (Statement)
+  out: cli.File,  // where to save the small snapshot
+  ways: WayLimit?,  // how many ways to each suspect to show object by object
+  public_files: List<cli.File>,  // any text whose words may be shown as names
 }
 
 Options is cli.Cli {
@@ -55,7 +55,7 @@ Options is cli.Cli {
   suspects as "SUSPECT"
   out as "-o --out FILE"
   ways as "--ways N"
-  public as "--public FILE"
+  public_files as "--public FILE"
 }
 
 table Exit   | code: u8 {
@@ -70,9 +70,9 @@ fn cant_start(message: LogLine) -> Failure { Failure { exit: :cant_start, messag
 
 // The words of the --public files, or none if there are no such files.
 fn read_public_words(options: Options, original: Original) -> Words? {
-  if options.public.is_empty() { return none }
+  if options.public_files.is_empty() { return none }
   var found = Words()
-  for file in options.public {
+  for file in options.public_files {
     // These two come before the read, which would use up a pipe or wait for it.
     if original.is_at(file.path()) { fail cant_start("--public {file} is the original") }
     if io.is_same_file(file.path(), options.out.path()) {

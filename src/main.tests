@@ -1,6 +1,6 @@
 // These tests run the real main on a simulated machine. Those on one subject are in end_to_end/.
 import server/scenarios { CommandResult, read_file, run_command, write_file }
-import ./disguise { Meanings, private_id, private_snapshot }
+import ./disguise { Intended, private_id, private_snapshot }
 import ./end_to_end/printed { Printed }
 import ./end_to_end/samples { Node, snapshot_of }
 import ./end_to_end/saved { Saved }
@@ -74,11 +74,11 @@ test "heaps that differ only in their contents give the very same output" (
   second_secret: u64,
 ) with scenarios {
   drawn = Sketch.random(seed)
-  meant = Meanings.random(drawn, seed)
+  intended = Intended.random(drawn, seed)
   with_tool(() => {
     outputs = [first_secret, second_secret].map(secret => {
       ids = drawn.random_suspects(seed).map(node => "@{private_id(node, secret)}").join(" ")
-      ran = run_command("- {ids} -o out", input: private_snapshot(drawn, secret, meant))
+      ran = run_command("- {ids} -o out", input: private_snapshot(drawn, secret, intended))
       (ran, read_file("out"))
     })
 
@@ -94,7 +94,7 @@ test "the saved file counts each object once, and collects as the original does"
   suspects = drawn.random_suspects(seed)
   with_tool(() => {
     ids = suspects.map(node => "@{private_id(node, seed)}").join(" ")
-    input = private_snapshot(drawn, seed, Meanings.random(drawn, seed))
+    input = private_snapshot(drawn, seed, Intended.random(drawn, seed))
     ran = run_command("- {ids} -o out --ways {1 + seed % 4}", input)
     Saved { small, names, .. } = Saved.parse(read_file("out") else "")
 

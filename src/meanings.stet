@@ -24,7 +24,7 @@ pub data Meanings {
   engine_roots: Map<Int, EngineRoot> = Map(),  // by node
   weak_map_tables: Map<Int, Table> = Map(),    // by the name of a pair's edges
   codes: List<Code> = [],                      // one for each string, if there are public words
-  classes: Map<Int, Text> = Map(),             // by the string that spells each
+  class_by_name: Map<Int, Text> = Map(),       // by the string that spells each
   prototype_names: BitSet = BitSet(),          // the strings that name an edge to a prototype
 }
 
@@ -70,7 +70,7 @@ inline fn Meanings.note_engine_root(
 
 // A class passes over prototypes, so the names that mark those are needed too.
 inline fn Meanings.note_class(edit self, position: Size, name: Str, wanted: Set<Text>) {
-  if wanted.position(name) is some(at) { @classes[position] = wanted.key_at(at) }
+  if wanted.position(name) is some(at) { @class_by_name[position] = wanted.key_at(at) }
   if classes.names_a_prototype(name) { @prototype_names.add(position) }
 }
 

@@ -11,7 +11,7 @@ pub type Names {
 
 // `codes` has one for each of a snapshot's strings. The names are given as positions among those.
 pub fn Names.of(
-  take public: Words,
+  take public_words: Words,
   codes: [Code],
   named: Heap,
   node_names: [u32],
@@ -42,7 +42,7 @@ pub fn Names.of(
     if is_field { codes[edge_names[edge]] } else { not_public }
   })
 
-  Names { words: public, of_nodes, of_edges }
+  Names { words: public_words, of_nodes, of_edges }
 }
 
 pub fn Names.of_node(self, node: Int) -> Name? {

@@ -6,7 +6,7 @@ part of main
 type Original =
   | file(io.Stat)  // a regular file, which is known under any of its names
   | pipe(io.Stat)  // a pipe or a device, which doesn't say what file it's fed from
-  | stream         // the same on standard input, or a file there that's open for writing too
+  | stdin          // the same on standard input, or a file there that's open for writing too
   | unknown        // the command line wasn't understood, or what it names couldn't be found
 
 const standard_input: Path = "/dev/stdin"
@@ -23,7 +23,7 @@ fn Original.of(found: io.Stat) -> Original {
 // A run asks the file that it opened, since the name may lead elsewhere by the time that it saves.
 // `opened` is none if standard input can only be read in order.
 fn Original.opened_as(opened: io.File?) -> Original {
-  if opened is some(file) { Original.of(file.stat()) } else { :stream }
+  if opened is some(file) { Original.of(file.stat()) } else { :stdin }
 }
 
 // A message goes by the name, since it may have to say that the snapshot couldn't be opened. For
@@ -37,7 +37,7 @@ fn Original.named(snapshot: cli.FileOrDash) -> Original {
 fn Original.is_at(self, path: Path) -> Bool {
   match self {
     :file(own) | :pipe(own) => io.stat(path)?.is_same_file(own) == true
-    :stream => io.is_same_file(standard_input, path)
+    :stdin => io.is_same_file(standard_input, path)
     :unknown => false
   }
 }

@@ -1,5 +1,5 @@
 import json
-import ./disguise { private_id, private_snapshot }
+import ./disguise { Intended, private_id, private_snapshot }
 import ./heap { EngineRoot, WeakEdge }
 import ./scanner { Chunks, Malformed }
 import ./sketch { Sketch }
@@ -61,13 +61,14 @@ test "a WeakMap's value goes when its key does, even if their names were too lon
 }
 
 // The public names of the nodes and then of the edges, with a dash for each that has none.
-fn public_names(text: Str, public: Str) -> Text {
+fn public_names(text: Str, public_text: Str) -> Text {
   var known = Words()
-  known.add_those_in(public)
+  known.add_those_in(public_text)
   found = read(Chunks(text), known)
-  kept = found.names else panic("there were public words")
-  of_nodes = List.filled_by(found.heap.node_count(), node => kept.of_node(node)?.text() else "-")
-  of_edges = List.filled_by(found.heap.edge_kinds.size, edge => kept.of_edge(edge)?.text() else "-")
+  names = found.names else panic("there were public words")
+  of_nodes = List.filled_by(found.heap.node_count(), node => names.of_node(node)?.text() else "-")
+  of_edges =
+    List.filled_by(found.heap.edge_kinds.size, edge => names.of_edge(edge)?.text() else "-")
   "{of_nodes.join(" ")} / {of_edges.join(" ")}"
 }
 
@@ -124,9 +125,9 @@ test "strings name the engine's roots and a table's edges, and change nothing el
   secret: u64,
 ) {
   drawn = if each(false, true) { with_many_pairs(Sketch.random(seed)) } else { Sketch.random(seed) }
-  meant = disguise.Meanings.random(drawn, seed)
-  var found = parse(private_snapshot(drawn, secret, meant)), expected = drawn.heap()
-  expect found.heap.engine_roots.entry_list() == meant.engine_roots.entry_list()
+  intended = Intended.random(drawn, seed)
+  var found = parse(private_snapshot(drawn, secret, intended)), expected = drawn.heap()
+  expect found.heap.engine_roots.entry_list() == intended.engine_roots.entry_list()
   expect found.ids == List.filled_by(drawn.kinds.size, node => private_id(node, secret))
 
   found.heap.weak_edges.sort_by(edge => (edge.from, edge.to))

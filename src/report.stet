@@ -19,7 +19,7 @@ pub fn write(shrunk: Shrunk, classes: [Text?], lists_words: Bool) -> Text {
     }
   }
 
-  if lists_words { sections.push(words_used(shrunk.names.words_used())) }
+  if lists_words { sections.push(words_used(shrunk.kept.words_used())) }
 
   sections.join("\n")
 }
@@ -102,10 +102,10 @@ fn steps(shrunk: Shrunk, way: Way) -> Text {
     bytes = shrunk.small.heap.sizes[place].with_commas()
     var cells: List<Text> = [
       "@{id_of(place)}",
-      name_of(shrunk.small, shrunk.names, place),
+      name_of(shrunk.small, shrunk.kept, place),
       "{bytes} B",
     ]
-    if step > 0 and shrunk.names.field_names(way[step - 1], place) is some(fields) {
+    if step > 0 and shrunk.kept.field_names(way[step - 1], place) is some(fields) {
       cells.push("via {fields}")
     }
 

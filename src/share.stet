@@ -17,11 +17,7 @@ fn is_by_class(named: [Suspect]) -> List<Bool> { named.map(suspect => suspect is
 // The comparison is sent on, so a class is taken from the public names, and not as it was typed.
 fn classes_shown(shrunk: Shrunk, by_class: [Bool]) -> List<Text?> {
   List.filled_by(shrunk.suspects.size, position => {
-    if by_class[position] {
-      shrunk.names.objects.get(shrunk.suspects[position])?.word
-    } else {
-      none
-    }
+    if by_class[position] { shrunk.kept.objects.get(shrunk.suspects[position])?.word } else { none }
   })
 }
 

@@ -16,7 +16,7 @@ import ./writer
 pub data Shrunk {
   snapshot: Text,
   small: Small,
-  names: Kept,
+  kept: Kept,
   roots: List<Int>,
   suspects: List<Int>,
   way_limit: WayLimit,  // the one that was used
@@ -29,7 +29,7 @@ pub fn shrink(
   original: Heap,
   suspects: [Int],
   way_limit: WayLimit?,
-  public: Names? = none,
+  public_names: Names? = none,
 ) -> Shrunk {
   spec small = result.small.heap
   spec place_of = result.small.places.of_node
@@ -80,8 +80,8 @@ pub fn shrink(
       and (result.way_limit == 1 or result.small.places.stand_in_count() <= 10_000)
   }
 
-  claim if public is none { result.names.objects.is_empty() }
-  claim result.snapshot == writer.write(result.small, result.names)
+  claim if public_names is none { result.kept.objects.is_empty() }
+  claim result.snapshot == writer.write(result.small, result.kept)
 
   // The bytes to share read back as that very heap. This holds because each call checks it.
   claim reader.read(Chunks(result.snapshot)) returns saved
@@ -96,13 +96,13 @@ pub fn shrink(
 
   made = Small.of(original, placed)
   proof collects_alike(original, landmarks, made.places.of_node, made.heap)
-  shown = if public is some(found_names) {
+  kept = if public_names is some(found_names) {
     Kept.of(original, found_names, made.places)
   } else {
     Kept {}
   }
 
-  snapshot = writer.write(made, shown)
+  snapshot = writer.write(made, kept)
 
   // What's compared is read back from the very bytes that will be shared.
   reread = read_back(snapshot, made.heap) else panic("the small snapshot isn't what was built")
@@ -117,7 +117,7 @@ pub fn shrink(
   Shrunk {
     snapshot,
     small: made,
-    names: shown,
+    kept,
     roots: small_roots,
     suspects: small_suspects,
     way_limit: used,
@@ -131,10 +131,10 @@ pub proof fn names_alter_nothing_else(
   original: Heap,
   suspects: [Int],
   way_limit: WayLimit?,
-  public: Names,
+  public_names: Names,
 ) {
   claim if shrink(original, suspects, way_limit) returns plain
-      and shrink(original, suspects, way_limit, public) returns named {
+      and shrink(original, suspects, way_limit, public_names) returns named {
     identical(named.small, plain.small)
       and named.roots == plain.roots
       and named.suspects == plain.suspects

@@ -81,7 +81,7 @@ inline fn ids_of_classes(nodes: Nodes, edges: Edges, meant: Meanings) -> Map<Tex
   is_prototype = classes.prototypes(
     nodes.ids.size, meant.prototype_names, edges.kinds, edges.names, edges.holds.targets,
   )
-  classes.lowest_ids(meant.classes, nodes.kinds, nodes.names, nodes.ids, is_prototype)
+  classes.lowest_ids(meant.class_by_name, nodes.kinds, nodes.names, nodes.ids, is_prototype)
 }
 
 // They're found in the order of their names, which the heap mustn't remember.

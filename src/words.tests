@@ -17,9 +17,10 @@ test "a text needn't be UTF-8" {
 }
 
 test "a public name is a word, in one of three forms" {
-  public = words_in(["Pool job symbol"])
+  public_words = words_in(["Pool job symbol"])
   (word, form) = (each("Pool", "job", "symbol"), each(Form.all))
-  expect public.name_with(public.code_of(Name { word, form }.text())) == Name { word, form }
+  expect public_words.name_with(public_words.code_of(Name { word, form }.text()))
+    == Name { word, form }
   expect Form.all.map(a_form => Name { word: "job", form: a_form }.text())
     == ["#job", "<symbol job>", "job"]
 }

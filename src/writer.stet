@@ -60,14 +60,14 @@ spec fn gives_size(row: [u8], size: Int) -> Bool {
 
 data Tables { nodes: List<Text>, edges: List<Text>, strings: List<Text> }
 
-fn Tables.of(shrunk: Small, public: Kept) -> Tables {
+fn Tables.of(small: Small, kept: Kept) -> Tables {
   // There's a row for each node, with its exact weight.
-  claim result.nodes.size == shrunk.heap.node_count()
+  claim result.nodes.size == small.heap.node_count()
   claim every place, row in result.nodes {
-    shrunk.heap.sizes.get(place) is some(size) and gives_size(row, size)
+    small.heap.sizes.get(place) is some(size) and gives_size(row, size)
   }
 
-  built = shrunk.heap
+  built = small.heap
   weak_edges = built.weak_edges.group_by(edge => Int(edge.from))
   var strings = Map<Text, Int>(), nodes = List<Text>(), edges = List<Text>()
   strings["(erased)"] = erased
@@ -76,7 +76,7 @@ fn Tables.of(shrunk: Small, public: Kept) -> Tables {
     first = built.holds.first_edge(place)
     for position, to in built.holds.successors(place) {
       kind = built.edge_kinds[first + position]
-      name = if public.field_names(place, to, kind) is some(text) {
+      name = if kept.field_names(place, to, kind) is some(text) {
         strings.get_or_insert(text, strings.size)
       } else {
         erased
@@ -91,7 +91,7 @@ fn Tables.of(shrunk: Small, public: Kept) -> Tables {
       }
     }
 
-    name = strings.get_or_insert(labels.name_of(shrunk, public, place), strings.size)
+    name = strings.get_or_insert(labels.name_of(small, kept, place), strings.size)
     id = labels.id_of(place)
     nodes.push(
       node_row(built.kinds[place], name, id, built.sizes[place], edges.size - edges_before)
@@ -101,11 +101,11 @@ fn Tables.of(shrunk: Small, public: Kept) -> Tables {
   Tables { nodes, edges, strings: strings.keys() }
 }
 
-pub fn write(shrunk: Small, public: Kept) -> Text {
+pub fn write(small: Small, kept: Kept) -> Text {
   // The list of nodes is those rows, and nothing else.
-  claim result.contains("\n\"nodes\":[{Tables.of(shrunk, public).nodes.join("\n,")}],\n")
+  claim result.contains("\n\"nodes\":[{Tables.of(small, kept).nodes.join("\n,")}],\n")
 
-  Tables { nodes, edges, strings } = Tables.of(shrunk, public)
+  Tables { nodes, edges, strings } = Tables.of(small, kept)
   """
     {header(nodes.size, edges.size)},
     "nodes":[{nodes.join("\n,")}],

@@ -10,11 +10,11 @@ fn small_of(drawn: Sketch, suspects: [Int]) -> Small {
 
 test "what's written is JSON, and reads back as the same heap" (seed: u64) {
   drawn = Sketch.random(seed)
-  shrunk = small_of(drawn, drawn.random_suspects(seed))
-  text = write(shrunk, Kept {})
+  small = small_of(drawn, drawn.random_suspects(seed))
+  text = write(small, Kept {})
   expect json.parse(text) succeeds
 
-  var expected = shrunk.heap
+  var expected = small.heap
   expected.weak_edges.sort_by(edge => edge.from)
   expect Sketch.from_heap(reader.read(Chunks(text)).heap) == Sketch.from_heap(expected)
 }

@@ -176,12 +176,12 @@ test "a class may stand for an object that doesn't survive" with scenarios {
 
 test "a class that isn't public gives just what its object's id does, and so isn't revealed"
     with scenarios {
-  (source, public) = (each("in", "-"), each("", " --public words"))
+  (source, option) = (each("in", "-"), each("", " --public words"))
   with_tool(() => {
     write_file("in", statements())
     write_file("words", "statement Statements pool last")
-    by_id = run_command("in @1041 @1051 @1021 -o out{public}")
-    by_class = run_command("{source} @1041 Pool Statement -o new{public}", input: statements())
+    by_id = run_command("in @1041 @1051 @1021 -o out{option}")
+    by_class = run_command("{source} @1041 Pool Statement -o new{option}", input: statements())
     expect by_id.exit_code == 0 and by_class == by_id and read_file("new") == read_file("out")
   })
 }
@@ -280,11 +280,11 @@ test "a class gives what the lowest id of its instances does, but for a public n
   original = NamedSketch.random(seed)
   var rng = random.new(~seed), classes: List<Text> = ["Pool", "head", "Z", "$a_1", "Ann", "pool"]
   id_mask = rng.below(64)
-  public = classes.filter(_ => rng.below(3) > 0)
+  public_words = classes.filter(_ => rng.below(3) > 0)
   rng.shuffle(edit classes)
   with_tool(() => {
     write_file("in", original.snapshot(id_mask))
-    write_file("words", public.join(" "))
+    write_file("words", public_words.join(" "))
     var named = List<Text>(), ids = List<Text>()
     for class in classes {
       var members = List<Int>()
@@ -310,7 +310,7 @@ test "a class gives what the lowest id of its instances does, but for a public n
     (for_ids, for_classes) = (Printed.parse(by_id.stdout), Printed.parse(ran.stdout))
     var expected = single_spaced(for_ids.totals)
     for position, name in named {
-      if not public.has(name) { continue }
+      if not public_words.has(name) { continue }
       edit row = expected.first_where(line => line.starts_with("Suspect {position + 1} ("))
         else panic("no row")
       row = row.replace(")", ", {name})")

@@ -234,7 +234,7 @@ test "a stand-in is never named, and the words inside it aren't used" with scena
 // Works out slowly what --public should add to `plain`, which a run without it saved. An object,
 // closure or native object that's shown singly gets its name, if that's a public word. So does a
 // property or context edge between two nodes that are shown singly, if its name is made of one.
-data Model { original: NamedSketch, plain: Saved, public: List<Text> }
+data Model { original: NamedSketch, plain: Saved, public_words: List<Text> }
 
 // The original's node, if the place shows one singly.
 fn Model.single_at(self, place: Int) -> Int? {
@@ -247,7 +247,7 @@ fn Model.word_for(self, place: Int) -> Text? {
   node = try @single_at(place)
   is_object = @original.drawn.kinds[node] is :object | :closure | :native
   name = @original.names[node]
-  if is_object and @plain.names[place] != "entry" and @public.has(name) { name } else { none }
+  if is_object and @plain.names[place] != "entry" and @public_words.has(name) { name } else { none }
 }
 
 fn Model.label(self, place: Int) -> Text {
@@ -263,7 +263,7 @@ fn Model.fields(self, from: Int, to: Int, kinds: [EdgeKind]) -> List<(Text, Text
     if link.kind is not :property | :context or not kinds.has(link.kind) { continue }
     if link.from != @single_at(from) or link.to != @single_at(to) { continue }
     name = @original.link_names[at]
-    for word in @public {
+    for word in @public_words {
       if name == word or name == "#{word}" or name == "<symbol {word}>" {
         found.push_unique((name, word))
       }
@@ -301,14 +301,14 @@ test "just the public names are added, and the words used give the same output" 
   original = NamedSketch.random(seed)
   var rng = random.new(~seed)
   candidates: List<Text> = ["Pool", "head", "Z", "$a_1", "object", "entry", "erased", "unused"]
-  public = candidates.filter(_ => rng.below(4) > 0)
+  public_words = candidates.filter(_ => rng.below(4) > 0)
   ids = original.drawn.random_suspects(seed).map(node => "@{node}").join(" ")
   with_tool(() => {
     write_file("in", original.snapshot())
-    write_file("words", "4711 é {public.join(" ")}")
+    write_file("words", "4711 é {public_words.join(" ")}")
     plain_run = run_command("in {ids} -o plain")
     ran = run_command("in {ids} -o out --public words")
-    model = Model { original, plain: Saved.parse(read_file("plain") else ""), public }
+    model = Model { original, plain: Saved.parse(read_file("plain") else ""), public_words }
 
     var expected = copy model.plain, used = List<Text>()
     for place, edit name in expected.names {
