@@ -1,36 +1,18 @@
 #!/usr/bin/env python3
 """With no --ways, the output is that of the most ways, up to 4, that give at most 10,000 stand-ins."""
 import json
-import os
 import random
 import re
-import subprocess
 from pathlib import Path
+
+from support import shrink, snapshot_of
 
 LIMIT = 10_000
 ENTRY, ROOT, SUSPECT = 0, 1, 2
 
 
 def save(holds):
-    """Node n has the id n, and holds the nodes in holds[n]."""
-    meta = {
-        "node_fields": ["type", "name", "id", "self_size", "edge_count"],
-        "node_types": [["object"]],
-        "edge_fields": ["type", "name_or_index", "to_node"],
-        "edge_types": [["property"]],
-    }
-    Path("in").write_text(json.dumps({
-        "snapshot": {"meta": meta, "node_count": len(holds), "edge_count": sum(map(len, holds))},
-        "nodes": [number for node, held in enumerate(holds) for number in (0, 0, node, 8, len(held))],
-        "edges": [number for held in holds for target in held for number in (0, 0, 5 * target)],
-        "strings": [""],
-    }))
-
-
-def run(*arguments):
-    command = [os.environ["PROGRAM"], "in", *arguments, "-o", "small"]
-    ran = subprocess.run(command, check=True, capture_output=True, text=True)
-    return ran.stdout, Path("small").read_text(), ran.stderr
+    Path("in").write_text(snapshot_of(holds))
 
 
 def stand_ins(saved):
@@ -40,13 +22,13 @@ def stand_ins(saved):
 
 def check(*suspects):
     """Returns the --ways that the default has to match, and the stand-ins that it gives."""
-    given = {ways: run(*suspects, "--ways", str(ways)) for ways in [1, 2, 3, 4]}
+    given = {ways: shrink("in", *suspects, "--ways", str(ways)) for ways in [1, 2, 3, 4]}
     assert all(message == "" for _, _, message in given.values())
     used = max((ways for ways, (_, saved, _) in given.items() if stand_ins(saved) <= LIMIT), default=1)
     message = f"leakshare: used --ways {used}, since more ways would give over 10,000 stand-ins\n"
-    is_right = run(*suspects) == (*given[used][:2], message if used < 4 else "")
+    is_right = shrink("in", *suspects) == (*given[used][:2], message if used < 4 else "")
     assert is_right, f"the default isn't --ways {used}"
-    return used, stand_ins(given[used][1])
+    return used, stand_ins(given[used].saved)
 
 
 def four_ways(crossed, count):
@@ -80,7 +62,7 @@ def ledger(seed):
 # One stand-in either side of the limit, at each number of ways.
 for crossed in [2, 3, 4]:
     save(four_ways(crossed, LIMIT))
-    others = stand_ins(run("@2", "--ways", "4")[1]) - LIMIT
+    others = stand_ins(shrink("in", "@2", "--ways", "4").saved) - LIMIT
     save(four_ways(crossed, LIMIT - others))
     assert check("@2") == (4, LIMIT)
     save(four_ways(crossed, LIMIT - others + 1))

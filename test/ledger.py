@@ -1,9 +1,9 @@
 #!/usr/bin/env python3
 """Shrinks a ledger whose ways cross everywhere. `ledger.py 300000 6000000` makes one of 537 MB."""
 import os
-import shutil
-import subprocess
 import sys
+
+from support import run_node, shrink
 
 # Each transfer points at the previous transfer of its two accounts.
 LEDGER = """
@@ -19,14 +19,7 @@ for (let i = 0; i < +process.argv[2]; i++) {
 require('v8').writeHeapSnapshot('ledger.heapsnapshot');
 """
 
-if not shutil.which("node"):
-    with open(os.environ["SKIP_FILE"], "w") as file:
-        file.write("needs node, to write a real snapshot")
-    sys.exit()
-
-sizes = sys.argv[1:] or ["50000", "1000000"]
-subprocess.run(["node", "--max-old-space-size=8000", "-e", LEDGER, *sizes], check=True)
-command = [os.environ["PROGRAM"], "ledger.heapsnapshot", "Statement", "Invoice", "Payout", "-o", "small"]
-ran = subprocess.run(command, check=True, capture_output=True, text=True, timeout=60)
+run_node(LEDGER, *(sys.argv[1:] or ["50000", "1000000"]))
+message = shrink("ledger.heapsnapshot", "Statement", "Invoice", "Payout", timeout=60).message
 assert os.path.getsize("small") < 3_000_000, os.path.getsize("small")
-assert "used --ways " in ran.stderr, ran.stderr
+assert "used --ways " in message, message

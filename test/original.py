@@ -4,19 +4,12 @@ import gzip
 import itertools
 import json
 import os
-import subprocess
 from pathlib import Path
 
-meta = {
-    "node_fields": ["type", "name", "id", "self_size", "edge_count"],
-    "node_types": [["synthetic", "object"]],
-    "edge_fields": ["type", "name_or_index", "to_node"],
-    "edge_types": [["element"]],
-}
-SNAPSHOT = json.dumps({
-    "snapshot": {"meta": meta, "node_count": 2, "edge_count": 1},
-    "nodes": [0, 0, 1, 0, 1, 1, 0, 3, 8, 0], "edges": [0, 1, 5], "strings": [""],
-}, indent=1).encode()
+from support import shell, snapshot_of
+
+# It's indented, so that it doesn't begin as V8's own do.
+SNAPSHOT = json.dumps(json.loads(snapshot_of([[1], []])), indent=1).encode()
 PACKED = gzip.compress(SNAPSHOT)
 
 
@@ -25,12 +18,12 @@ def run(command, leak):
         Path(name).unlink(missing_ok=True)
     if leak is not None:
         Path("leak").write_bytes(leak)
-    return subprocess.run(["sh", "-c", command, os.environ["PROGRAM"]], capture_output=True, timeout=20)
+    return shell(command)
 
 
 Path("live").write_bytes(SNAPSHOT)
 os.symlink("leak", "link")
-COMPARISON = run('"$0" live @3 -o small', None).stdout
+COMPARISON = run('"$0" live @1 -o small', None).stdout
 SMALL = Path("small").read_bytes()
 
 # Saves the original as `tee -a leak` would. The padding fills the pipe, so the run has begun by then.
@@ -51,7 +44,7 @@ ARRIVALS = [
 
 # Each run is refused if it would save or print to the original. A message just isn't written there.
 AIMS = ["-o leak", "-o link", "-o small >> leak", "-o small 1<> link", "-o small >> leak 2>&1", "-o small 2>> leak"]
-ENDS = [("@3", 0), ("@4", 1), ("@3 --ways 0", 2)]
+ENDS = [("@1", 0), ("@4", 1), ("@1 --ways 0", 2)]
 
 wrong = []
 for (start, before, after), aim, (suspect, code) in itertools.product(ARRIVALS, AIMS, ENDS):
@@ -70,6 +63,6 @@ assert not wrong, f"{len(wrong)} wrong:\n" + "\n".join(wrong)
 # Any other file can be printed to, such as a log.
 for (start, before, _), log in itertools.product(ARRIVALS, [b"", b"caf\xe9\n", b'{"level": 1}\n']):
     Path("log").write_bytes(log)
-    assert run(f"{start} @3 -o small >> log 2>&1", before).returncode == 0, (start, log)
+    assert run(f"{start} @1 -o small >> log 2>&1", before).returncode == 0, (start, log)
     assert run(f"{start} @4 -o small >> log 2>&1", before).returncode == 1, (start, log)
     assert Path("log").read_bytes() == log + COMPARISON + b"leakshare: the snapshot has no object @4\n"

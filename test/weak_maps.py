@@ -1,11 +1,9 @@
 #!/usr/bin/env python3
 """Has Node write WeakMap pairs with names of many lengths. Each key has to retain its value."""
 import json
-import os
 import re
-import shutil
-import subprocess
-import sys
+
+from support import run_node, shrink
 
 WEIGHT = 100_000
 
@@ -27,12 +25,7 @@ for (const length of [1, 500, ...Array.from({ length: 100 }, (_, i) => 925 + i),
 setImmediate(() => require('v8').writeHeapSnapshot('private.heapsnapshot'));
 """
 
-if not shutil.which("node"):
-    with open(os.environ["SKIP_FILE"], "w") as file:
-        file.write("needs node, to write a real snapshot")
-    sys.exit()
-
-subprocess.run(["node", "-e", SERVICE.replace("WEIGHT", str(WEIGHT))], check=True)
+run_node(SERVICE.replace("WEIGHT", str(WEIGHT)))
 with open("private.heapsnapshot") as file:
     data = json.load(file)
 meta = data["snapshot"]["meta"]
@@ -44,8 +37,7 @@ keys = [
     if meta["node_types"][0][kind] == "closure" and data["strings"][name].startswith("Key_")
 ]
 
-command = [os.environ["PROGRAM"], "private.heapsnapshot", *keys, "-o", "small", "--ways", "1"]
-report = subprocess.run(command, check=True, capture_output=True, text=True).stdout
+report = shrink("private.heapsnapshot", *keys, "--ways", "1").printed
 retained = [int(size.replace(",", "")) for size in re.findall(r"it retains +(\S+)", report)]
 assert len(retained) == 3 * 103, len(retained)
 too_light = [size for size in retained if size < WEIGHT]
