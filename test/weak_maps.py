@@ -1,8 +1,8 @@
 #!/usr/bin/env python3
 """Has Node write WeakMap pairs with names of many lengths. Each key has to retain its value."""
-import json
 import re
 
+from collector import Heap
 from support import run_node, shrink
 
 WEIGHT = 100_000
@@ -26,15 +26,11 @@ setImmediate(() => require('v8').writeHeapSnapshot('private.heapsnapshot'));
 """
 
 run_node(SERVICE.replace("WEIGHT", str(WEIGHT)))
-with open("private.heapsnapshot") as file:
-    data = json.load(file)
-meta = data["snapshot"]["meta"]
-fields = meta["node_fields"]
-column = lambda name: data["nodes"][fields.index(name)::len(fields)]
+original = Heap("private.heapsnapshot")
 keys = [
     f"@{node_id}"
-    for kind, name, node_id in zip(column("type"), column("name"), column("id"))
-    if meta["node_types"][0][kind] == "closure" and data["strings"][name].startswith("Key_")
+    for kind, name, node_id in zip(original.kinds, original.names, original.ids)
+    if kind == "closure" and name.startswith("Key_")
 ]
 
 report = shrink("private.heapsnapshot", *keys, "--ways", "1").printed
