@@ -1,25 +1,28 @@
 # leakshare
 
-Shrinks a private V8 heap snapshot (`.heapsnapshot`, from Node or Chrome) to a small one with no
-contents, which keeps the same suspects for the same reasons. It saves the small snapshot in the same
-format, and prints a comparison of the two that you can send along with it.
+leakshare lets you ask someone for help with a memory leak without sending them your data. You give it
+a private V8 heap snapshot (`.heapsnapshot`, from Node or Chrome) and a few **suspects,** which are
+objects that you think have leaked. It saves a small snapshot in the same format, which has none of
+your contents but keeps the same suspects for the same reasons. It also prints a comparison of the
+two, which you can send along with it.
 
-    leakshare SNAPSHOT SUSPECT... --out FILE [--ways N] [--public FILE]...
+It works by keeping a few objects and merging the rest:
+- A **root** is a node that keeps others alive by itself, such as the global object or the call stack.
+- A **way** is a path of references from a root to a suspect, and so one reason why it's kept.
+- The **landmarks** are the objects that are kept one by one to show those reasons. They're the suspects
+  and the objects on a few ways to each, except for the middle of a long chain.
+- A **stand-in** is one node that replaces a group of other objects, and weighs exactly what they did.
 
-A suspect is an object's id as a viewer shows it, such as `@1234`, or a class name, such as
-`Statement`. SNAPSHOT can be `-` for standard input. If it comes through a pipe, FILE has to be new,
-empty or an earlier output, both at the start and just before it's replaced, so that it can't be the
-original. Standard output can't be the original either, as after `>> SNAPSHOT`. Both are refused with
-2, and nothing is saved or printed. If standard error is the original, messages are left out.
-
-To build it, and try it on a leak that Node makes:
+## Try it
+You need Stet and Node. From the top of this project, these commands build the program, have Node leak
+an object and write private.heapsnapshot, and shrink that snapshot:
 
     stet build -o tmp/leakshare
     suspect=$(node examples/leak.js)
     tmp/leakshare private.heapsnapshot $suspect --out small.heapsnapshot --ways 2
 
-That turns 7 MB into about 5 KB, and prints something like this. The first way is a Map, and the
-second is an event listener.
+That turns 7 MB into about 5 KB, and prints this comparison. The totals and the roots differ a little
+from one run of Node to the next.
 
     Collecting either snapshot treats the suspects alike. Each @id is the small snapshot's.
 
@@ -50,10 +53,37 @@ second is an event listener.
       @9  object               40 B
       @2  suspect 1 (object)   96 B
 
+The suspect survives in both snapshots, and letting go of it would free 960,184 bytes in each. Two
+things keep it: the first way is through a Map, and the second is through an event listener. You would
+send on small.heapsnapshot and this text.
+
+## The command
+    leakshare SNAPSHOT SUSPECT... --out FILE [--ways N] [--public FILE]...
+
+SNAPSHOT is the original, or `-` for standard input. A suspect is an object's id as a viewer shows it,
+such as `@1234`, or a class name, such as `Statement`. The small snapshot is saved to `--out`. `--ways`
+says how many ways to each suspect to show, and `--public` says which names may be shown.
+
 It exits with 1 for a snapshot that's damaged or isn't valid JSON, or a suspect that it can't use, 2
 for a wrong command line or input that can't be read, and 3 if the output can't be written. A 1.4 GB
 snapshot with 19 million nodes and three suspects took 8 seconds and 1.6 GB of memory on four cores.
 On an 840 MB one, `--public` added about a fifth to both.
+
+## What the small snapshot has
+- Every root has a node of its own, and so does every landmark.
+- The landmarks come from up to `--ways` ways to each suspect. Any other ways are still there, and lead
+  through stand-ins. A way that steps from an object, through a backing store (V8's storage for an
+  array or a table), to something that the object also holds directly isn't shown or counted. A weak
+  edge doesn't hold.
+- The middle of each long chain on those ways becomes a stand-in.
+- Everything else goes into stand-ins too. Objects are merged if the same landmarks hold them, and they
+  hold the same landmarks. Each such stand-in is named as private to one landmark, shared or garbage.
+
+Strings, values, array indexes, ids and source positions are all erased, and so are class and property
+names that you haven't made public.
+**What it does reveal** is the shape of those ways, the kinds of their objects and edges, which of
+V8's own roots a root is, how many objects each stand-in has, and exact sizes. So if a suspect is a
+string or an array, its size gives away roughly how long it is.
 
 ## Showing the names that are public
 `--public FILE` takes any text, such as a library's source or a list of your own, and can be given
@@ -80,7 +110,8 @@ has every word that names something in the small snapshot, on a printed way or n
 get out, put just the others in a file, and run again with that as the only `--public`.
 
 - An object, closure or native object that's shown singly is named if its whole name is a public word.
-  No other kind is named, and nor is a stand-in or the node called `entry`.
+  No other kind is named, and nor is a stand-in. Nor is the snapshot's first node, which is called
+  `entry` unless it's a suspect.
 - A property or context edge between two nodes that are shown singly keeps its name, if that is `WORD`,
   `#WORD` or `<symbol WORD>` for a public word. Several such names are joined by commas.
 - It exits with 2 and saves nothing if FILE can't be read, is the same file as `--out` or the original,
@@ -89,6 +120,8 @@ get out, put just the others in a file, and run again with that as the only `--p
   text in any other form isn't noticed,** such as a part of a snapshot, or one that's in an archive.
 
 ## Naming a suspect by its class
+You don't have to look up an id. This command picks the same statement as before:
+
     tmp/leakshare private.heapsnapshot Statement --out small.heapsnapshot --public examples/leak.js
 
 A class name is ASCII letters, digits, `_` and `$`, and doesn't begin with a digit. It stands for the
@@ -100,22 +133,6 @@ saves nothing if no object but a prototype has the class, or if two suspects are
 The output is what that object's id would give, except that its row in the first table has the class:
 `Suspect 1 (@2, Statement)`. **The row has the class only if it's a public word,** since the comparison
 is for sending on. Typing a name as a suspect doesn't make it public.
-
-## What the small snapshot has
-- **Every root,** each as a node of its own.
-- **The landmarks:** the suspects, and the objects on up to `--ways` ways to each (see below).
-  Any other ways are still there, and lead through stand-ins. A way that steps from an object, through
-  a backing store, to something that the object also holds directly isn't shown or counted. A weak
-  edge doesn't hold.
-- **A stand-in for the middle of each long chain** on those ways.
-- **Stand-ins for everything else.** Objects are merged if the same landmarks hold them, and they
-  hold the same landmarks. Each stand-in is named as private to one landmark, shared or garbage.
-
-Strings, values, array indexes, ids and source positions are all erased, and so are class and property
-names that you haven't made public.
-**What it does reveal** is the shape of those ways, the kinds of their objects and edges, which of
-V8's own roots a root is, how many objects each stand-in has, and exact sizes. So if a suspect is a
-string or an array, its size gives away roughly how long it is.
 
 ## How many ways
 Without `--ways`, it uses the largest of 4, 3, 2 and 1 that gives at most 10,000 stand-ins, or 1 if none
@@ -131,9 +148,17 @@ then tied to many different sets of landmarks. They can also split a chain's mid
 537 MB ledger, where each transfer points at two earlier ones, gave 65 MB for three suspects with
 `--ways 4`. Without it, it gave 0.3 MB, and trying all four numbers took 9 seconds.
 
+## How your original is protected
+`--out` can't be the original under any name. Standard output can't be the original either, as after
+`>> SNAPSHOT`. If the snapshot comes through a pipe, which doesn't say what file it's fed from, `--out`
+has to be new, empty or an earlier output. All of that is checked at the start, and again just before
+the save. A run that breaks it is refused with 2, and nothing is saved or printed. If standard error
+is the original, messages are left out.
+
 ## Limits
 - **A WeakMap's value counts as kept by its key alone.** So a suspect that owns a WeakMap isn't
-  credited with its values, though releasing it would free them.
+  credited with its values, though releasing it would free them. And if such a value leads back to the
+  suspect, a way from the key may keep nothing. No step is marked as a WeakMap's.
 - **A prototype is any object that a property edge named exactly `prototype` or `__proto__` leads to.**
   So a class passes over an instance that your code keeps in a property of that name, and may stand
   for a prototype that no such edge leads to. Give an id then.
@@ -143,15 +168,33 @@ then tied to many different sets of landmarks. They can also split a chain's mid
 - **It's meant for a few suspects and ways.** Suspects that share objects need a stand-in for each
   combination of them: 10 caches of the same 300,000 records gave 130 KB, but 20 gave 43 MB. Memory
   grows with the square of the ways that are found: 10,000 took 140 MB, and 100,000 took 7 GB.
-- **A pipe doesn't say what file it's fed from.** So then standard output or error is taken for the
-  original if its file begins as a snapshot or a compressed file does. And an original that another
-  program only writes to FILE after the pipe has closed can still be replaced.
+- **Time and memory grow with the ways' length too.** 100 ways along a chain of two million objects
+  took about 20 seconds and 3.6 GB.
+- **`--out` shouldn't be standard output.** `--out small > small` loses the comparison, and still exits
+  with 0.
+- **With a pipe, the original is known only by what a file holds.** Standard output or error is taken
+  for it if its file begins as a snapshot or a compressed file does. And an original that another
+  program only writes to `--out` after the pipe has closed can still be replaced.
 - **Damage that leaves a consistent snapshot isn't noticed,** such as a changed digit in a size.
+  The format has no checksum.
+- **The output hasn't been tried in Chrome's DevTools,** though it follows V8's layout.
 
 ## How sure it is
-The proofs are about any run that finishes. That a valid snapshot is accepted is only tested.
+- **It's proved** that shrinking the heap that was read keeps which roots reach which suspects, keeps
+  what letting go of landmarks would free, and counts every byte once. It's also proved that, after the
+  reading, the original's ids and the classes that you type only serve to find the suspects, and that
+  each name that's picked to be shown is made of a public word.
+- **Every run checks,** before it saves, that the small snapshot reads back as it was built, and that
+  collecting both snapshots treats the suspects alike.
+- **The rest is only tested.** That includes most of reading the original, and so that none of its
+  strings gets past the reading. It also includes finding the roots and the ways, how small the result
+  is, and telling which file is the original.
 
-**Proved about shrinking,** from the heap that was read to the small one that's built (src/shrink.stet):
+The proofs are about any run that finishes. That a valid snapshot is accepted is only tested. The rest
+of this section gives the details.
+
+### What's proved about shrinking
+These hold from the heap that was read to the small one that's built (src/shrink.stet):
 - Every root and every suspect has a node to itself.
 - Each root reaches a suspect in the small heap exactly if it does in the original.
 - Each original node counts toward just one small node, which weighs exactly what it replaces. So the
@@ -167,12 +210,13 @@ Nothing else is proved about how small the result is. Finding the roots and the 
 and so is that each object shown singly on a way is a landmark. So are the nodes' labels, such as
 `suspect 2`, `private to @4` and `garbage`.
 
-**Proved about a class name** (src/classes.stet, src/suspects.stet): it stands for the lowest id among
-the nodes of kind `object` that the reader matched with it, leaving out just those that a property edge
-leads to whose name the reader took for `prototype` or `__proto__`. It's reported missing only if there
-are none.
+### What's proved about a class name
+It stands for the lowest id among the nodes of kind `object` that the reader matched with it, leaving
+out just those that a property edge leads to whose name the reader took for `prototype` or `__proto__`.
+It's reported missing only if there are none (src/classes.stet, src/suspects.stet).
 
-**Proved about privacy,** after the snapshot has been read (src/share.stet, src/main.stet):
+### What's proved about privacy
+These hold once the snapshot has been read (src/share.stet, src/main.stet):
 - The small snapshot and the comparison depend on nothing but:
   - the heap's shape: its kinds, sizes and edges, their order in the file, and which nodes are which
     of V8's own roots
@@ -191,8 +235,10 @@ are none.
 - The check that protects the original has to pass after the shrinking, or nothing is saved and no
   comparison is printed. What that check refuses is only tested.
 
-**All of that relies on the reader, which is only partly proved.** These parts are:
-- It takes a node's kind, size and edge count, and an edge's kind and target, from the columns for those.
+### What's proved about reading
+All of the above relies on the reader, and only these parts of it are proved:
+- It takes a node's kind, size and edge count, and an edge's kind and target, from the columns for those
+  (src/rows.stet).
 - A string is only taken for a public name if it's spelled exactly so (src/words.stet).
 - Only objects, closures, native objects, and property and context edges get a name (src/names.stet).
 
@@ -200,14 +246,15 @@ The rest of it is only tested: finding the columns and rows, reading the ids, pu
 and knowing a WeakMap's edges. So is decoding the strings, and matching them with their nodes and
 edges and with the classes that you type.
 
-**Checked on every run,** before anything is saved. If either check fails, it stops without saving.
+### What's checked on every run
+If either of these checks fails, it stops without saving.
 - The small snapshot is read back from its bytes, and has to have just the kinds, sizes and edges of
   the heap that was built. This uses the same reader. Writing the edges isn't proved.
 - Both versions are collected, which gives the figures in the comparison. Each root has to reach the
   same suspects, each suspect has to survive or not and retain the same bytes, and the total and
   surviving bytes have to be equal. This collector, and the comparison's wording, are only tested.
 
-**Only tested:**
+### What's only tested
 - With ids alone and no `--public`, the original's strings say which edges are a WeakMap table's and
   which roots are V8's own, and change nothing else. Snapshots that differ in all their other contents
   and their ids give the very same output, byte for byte, even if their strings imitate those names.
@@ -230,13 +277,27 @@ edges and with the classes that you type.
   be used. The original is never replaced or added to, and a crash or a failing disk leaves the old
   output or the whole new one.
 
-The output follows V8's layout, but hasn't been tried in Chrome's DevTools.
-
 ## The code
-src/shrink.stet runs the steps in order: `ways` finds the ways, `outline` picks the landmarks and
-chains, and `components`, `signature` and `places` decide what's merged. `plan` repeats those with fewer
-ways if need be. Then `small` builds the heap, `kept` picks its names, `writer` writes it and
-`comparison` checks it. `reader` is the only step that sees the original's strings. It looks them up in
-`words`, and keeps just the public `names`, and the id that `classes` finds for each class that you
-typed. `share` makes all that's sent on. `formats` tells whether another file could be a copy of the
-original. `reach`, `merging` and src/proofs/ are only for the proofs.
+The modules are in src/, and NOTES.md has the rules that they must keep.
+- **The command** is `main`, the only module that uses files. Its part `original` keeps the original
+  from being changed, and `formats` tells whether another file could be a copy of it.
+- **Reading** is led by `reader`, which goes through the snapshot's members with `scanner`. `layout`
+  reads the header, `rows` reads the nodes and edges, and `damage` lists why they may be refused. Only
+  `meanings` sees the strings, and it keeps none: it looks each up among V8's own names, the public
+  `words` and the classes that you typed. `snapshot` then puts together all that gets past the reading,
+  which is a `heap` with no contents, its ids, its public `names` and the ids that `classes` finds.
+- **Shrinking** is led by `shrink`, which starts with a `plan`. For that, `ways` finds the ways,
+  `outline` picks the landmarks and chains, and `components`, `signature` and `places` decide what's
+  merged. Those are repeated with fewer ways if need be. Then `small` builds the heap, `kept` picks its
+  names, `writer` writes it with the names from `labels`, and `comparison` checks it.
+- **Sharing** is `share`, which makes all that's sent on. It finds the `suspects`, has the heap shrunk,
+  and has `report` write the comparison.
+- `reach`, `merging` and src/proofs/ are only for the proofs.
+
+A module's tests are in it, or in the .tests file beside it, and many draw their heaps with `sketch` and
+`disguise`. src/main.tests and src/end_to_end/ run the whole command on a simulated machine. The scripts
+in test/ run the built program, some of them on snapshots from Node. They share support.py, and
+collector.py is a separate collector to compare with. To check everything, run:
+
+    stet prove --thorough
+    stet test --thorough --scripts
