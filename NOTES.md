@@ -1,9 +1,9 @@
 # Notes
 
 ## Rules that must always hold
-1. No way to a suspect is lost or invented. Each root reaches a suspect in the small snapshot exactly
-   if it does in the original. Letting go of any suspects, or of objects shown on their ways, frees the
-   same suspects and the same number of bytes in both.
+1. No way to a suspect is lost or invented, however many suspects there are. Each root reaches a suspect
+   in the small snapshot exactly if it does in the original. Letting go of any suspects, or of objects
+   shown on their ways, frees the same suspects and the same number of bytes in both.
 2. Every byte is counted once: a stand-in weighs exactly what the objects it replaces weighed.
 3. Nothing of mine gets into the small snapshot or the comparison but names that I made public: never
    a string's contents, a field's value or an address, whatever a `--public` FILE holds. The line
@@ -50,8 +50,8 @@ These are the ones that neither SPEC.md nor README.md gives.
 - New ids count up from 1, so one may equal an original id by chance. No file maps them to the old
   ones, since it would hold original addresses. Suspects are numbered in the order given, and a way
   can be followed back from one in a viewer.
-- A weak edge is kept only if it leads to a suspect. An edge that holds its own object isn't kept, so
-  its name isn't a word that's used.
+- A weak edge is kept only if it leads to a suspect. Any other edge from an object to itself is left
+  out, so its name isn't a word that's used.
 - A stand-in is split before it reaches 4 GiB, since viewers keep sizes in 32 bits. The default's
   10,000 stand-ins include chains, garbage and each part of one that was split.
 
